@@ -1,0 +1,94 @@
+// Reads the coach's two CSV files: the roster, and the teams to enter.
+import csv
+import unicode
+import ./clock { Time }
+import ./relay { Age, Bracket, Stroke, Swimmer, Team, max_age }
+
+pub data Mistake { line: Int, message: Text }
+
+pub fn read_roster(text: Str) -> List<Swimmer> {
+  var roster = List<Swimmer>()
+  each_row(text, "name", ["age"] + Stroke.all.map(stroke => stroke.name), row => {
+    roster.push(Swimmer {
+      name: cell(row, "name"),
+      age: read_age(row),
+      times: [
+        read_time(row, :back),
+        read_time(row, :breast),
+        read_time(row, :fly),
+        read_time(row, :free),
+      ],
+    })
+  })
+
+  roster
+}
+
+pub fn read_teams(text: Str) -> List<Team> {
+  var teams = List<Team>()
+  each_row(text, "team", ["lowest", "highest"], row => {
+    lowest = read_age_sum(row, "lowest")
+    highest = read_age_sum(row, "highest")
+    if lowest > highest { fail mistake(row, "lowest is above highest") }
+    teams.push(Team { name: cell(row, "team"), bracket: Bracket { lowest, highest } })
+  })
+
+  if teams.is_empty() {
+    fail Mistake { line: 1, message: "there are no teams under the header" }
+  }
+
+  teams
+}
+
+// Checks the header, and hands on each row that isn't blank. Every row needs a name of its own,
+// since a swimmer who was listed twice could be made to swim twice.
+fn each_row(text: Str, name_column: Str, others: [Str], read: fn(csv.Reader) fails Mistake) {
+  {
+    var row = csv.named_reader(text, ',')
+    row.rename_columns(heading => unicode.trim(heading).lower_ascii())
+    for column in [name_column] + others {
+      if not row.names.has(column) { fail mistake(row, "the header has no column \"{column}\"") }
+    }
+
+    var lines = Map<Text, Int>()
+    while row.next() {
+      if row.row.all(each => each.is_blank()) { continue }
+      name = cell(row, name_column)
+      if name.is_empty() { fail mistake(row, "the name is missing") }
+      key = unicode.name_key(name)
+      if lines.get(key) is some(line) { fail mistake(row, "{name} is already on line {line}") }
+      lines[key] = row.line
+      read(row)
+    }
+  } catch csv.ParseError(e) {
+    fail Mistake { line: e.line, message: "{e.kind.message()}" }
+  }
+}
+
+fn read_age(row: csv.Reader) -> Age {
+  if cell(row, "age").parse_digits(10) is some(years) and Age.of(years) is some(age) { return age }
+  fail bad_cell(row, "age", "a whole number up to {max_age}")
+}
+
+fn read_age_sum(row: csv.Reader, column: Str) -> Int {
+  cell(row, column).parse_digits(10) else fail bad_cell(row, column, "a whole number")
+}
+
+// NT is how entry sheets say "no time".
+fn read_time(row: csv.Reader, stroke: Stroke) -> Time? {
+  text = cell(row, stroke.name)
+  if text == "" or text == "-" or text.equals_no_case_ascii("NT") { return none }
+  time = clock.parse(text)
+    else fail bad_cell(row, stroke.name, "blank or a time such as 31.25 or 1:05.20")
+  time
+}
+
+fn cell(row: csv.Reader, column: Str) -> Text {
+  unicode.trim(row.get(column) else panic("the header was checked for every column"))
+}
+
+fn bad_cell(row: csv.Reader, column: Str, expected: Str) -> Mistake {
+  mistake(row, "{column} should be {expected}, but is \"{cell(row, column)}\"")
+}
+
+fn mistake(row: csv.Reader, take message: Text) -> Mistake { Mistake { line: row.line, message } }

@@ -1,0 +1,61 @@
+const header = "name,age,back,breast,fly,free\n"
+
+fn roster_mistake(text: Str) -> Text {
+  _ = read_roster(text) catch e { return "{e.line}: {e.message}" }
+  "none"
+}
+
+fn teams_mistake(rows: Str) -> Text {
+  _ = read_teams("team,lowest,highest\n{rows}") catch e { return "{e.line}: {e.message}" }
+  "none"
+}
+
+test "reads a roster, with each way to say that there's no time" {
+  expect read_roster("{header}Ann,34,31.25,,1:02.5,28\n\"Lee, Bo\",71,NT,45.00,-,nt\n") == [
+    Swimmer { name: "Ann", age: 34, times: [3125, none, 6250, 2800] },
+    Swimmer { name: "Lee, Bo", age: 71, times: [none, 4500, none, none] },
+  ]
+}
+
+test "reads a spreadsheet's export, with its columns in any order" {
+  text = "\u{feff}Free, Fly ,Phone,BREAST,Back,Age,Name\r\n4,3,555, 2 ,1,40, Zoë \r\n,,,,,,\r\n\r\n"
+  expect read_roster(text) == [Swimmer { name: "Zoë", age: 40, times: [100, 200, 300, 400] }]
+}
+
+test "a misspelled stroke isn't taken for one that nobody swims" {
+  expect roster_mistake("name,age,back,brest,fly,free\n") == `1: the header has no column "breast"`
+  expect roster_mistake("") == `1: the header has no column "name"`
+}
+
+test "nobody can be listed twice" {
+  expect roster_mistake("{header}Ann,34,1,,,\nBo,50,1,,,\n ANN,35,,1,,\n")
+    == "4: ANN is already on line 2"
+}
+
+test "says which cell of the roster is wrong" {
+  expect roster_mistake("{header},34,1,,,\n") == "2: the name is missing"
+  expect roster_mistake("{header}Ann,34,,,31.255,\n")
+    == `2: fly should be blank or a time such as 31.25 or 1:05.20, but is "31.255"`
+
+  age = each("", "151", "1984", "-1", "34.5")
+  expect roster_mistake("{header}Ann,{age},1,,,\n")
+    == "2: age should be a whole number up to 150, but is \"{age}\""
+}
+
+test "a short row is refused" {
+  expect roster_mistake("{header}Ann,34,1,,\n").starts_with("2: ")
+}
+
+test "reads teams" {
+  expect read_teams("team,lowest,highest\nA,160,199\nB,200,200\n") == [
+    Team { name: "A", bracket: Bracket { lowest: 160, highest: 199 } },
+    Team { name: "B", bracket: Bracket { lowest: 200, highest: 200 } },
+  ]
+}
+
+test "says what's wrong with the teams" {
+  expect teams_mistake("") == "1: there are no teams under the header"
+  expect teams_mistake("A,200,199\n") == "2: lowest is above highest"
+  expect teams_mistake("A,320,\n") == `2: highest should be a whole number, but is ""`
+  expect teams_mistake("A,1,2\na,1,2\n") == "3: a is already on line 2"
+}
