@@ -1,0 +1,38 @@
+import ./clock { Time }
+import ./relay { Age }
+
+const any_age = Bracket { lowest: 0, highest: 600 }
+
+fn swimmer(age: Age, times: [Time?; 4]) -> Swimmer { Swimmer { name: "", age, times } }
+
+test "four swimmers are put in their fastest order, which needn't give anyone their best stroke" {
+  roster = [
+    swimmer(30, [10, 11, none, none]),
+    swimmer(30, [12, 90, none, none]),
+    swimmer(30, [none, none, 50, 20]),
+    swimmer(30, [none, none, 21, 50]),
+  ]
+
+  expect list(roster, [any_age]) == [Candidate { lineup: [1, 0, 3, 2], time: 64, bracket: 0 }]
+}
+
+test "four swimmers who can't cover the strokes are left out" {
+  expect list(List.filled(5, swimmer(30, [1, 1, none, 1])), [any_age]).is_empty()
+}
+
+test "a lineup is listed in each bracket that it fits, ends included" {
+  brackets = [
+    Bracket { lowest: 100, highest: 119 },
+    Bracket { lowest: 100, highest: 120 },
+    Bracket { lowest: 120, highest: 159 },
+    Bracket { lowest: 121, highest: 159 },
+  ]
+
+  found = list(List.filled(4, swimmer(30, [1, 1, 1, 1])), brackets)
+  expect found.map(candidate => candidate.bracket) == [1, 2]
+}
+
+test "every four swimmers are listed once" {
+  (size, quartets) = each((0, 0), (3, 0), (4, 1), (5, 5), (10, 210))
+  expect list(List.filled(size, swimmer(30, [1, 1, 1, 1])), [any_age]).size == quartets
+}
