@@ -6,6 +6,14 @@ import ./relay { Bracket, Lineup, Swimmer, age_sum, lineup_time }
 // fields are narrow.
 pub data Candidate { lineup: Lineup, time: u32, bracket: u32 }
 
+pub fn Candidate.has(self, swimmer: u32) -> Bool {
+  @lineup[0] == swimmer or @lineup[1] == swimmer or @lineup[2] == swimmer or @lineup[3] == swimmer
+}
+
+pub fn Candidate.overlaps(self, other: Candidate) -> Bool {
+  @lineup.any(swimmer => other.has(swimmer))
+}
+
 // Returns a candidate for every four swimmers who can cover the strokes, in each bracket they fit.
 pub fn list(roster: [Swimmer], brackets: [Bracket]) -> List<Candidate> {
   var found = List<Candidate>()

@@ -1,9 +1,6 @@
-import ./clock { Time }
-import ./relay { Age }
+import ./model { swimmer }
 
 const any_age = Bracket { lowest: 0, highest: 600 }
-
-fn swimmer(age: Age, times: [Time?; 4]) -> Swimmer { Swimmer { name: "", age, times } }
 
 test "four swimmers are put in their fastest order, which needn't give anyone their best stroke" {
   roster = [
