@@ -1,0 +1,30 @@
+// Two teams share a bracket. Swimmer 0 is in the two fastest lineups, and the best total is 210.
+const pool = [
+  Candidate { lineup: [0, 1, 2, 3], time: 100, bracket: 0 },
+  Candidate { lineup: [0, 5, 6, 7], time: 100, bracket: 0 },
+  Candidate { lineup: [4, 5, 6, 7], time: 110, bracket: 0 },
+  Candidate { lineup: [8, 5, 6, 7], time: 150, bracket: 0 },
+]
+
+fn bound_at(prices: [Price], bracket_of: [u32] = [0, 0]) -> Bound? {
+  Bound.of(Branch { pool: copy pool[..], must_swim: List.filled(9, false) }, bracket_of, prices)
+}
+
+test "without prices, each team is taken to get the fastest lineup" {
+  bound = bound_at([0; 9]) else panic("the teams have candidates")
+  expect bound.might_beat(201) and not bound.might_beat(200)
+}
+
+test "a price on the swimmer that both teams want makes the bound exact" {
+  bound = bound_at([10 * parts, 0, 0, 0, 0, 0, 0, 0, 0]) else panic("the teams have candidates")
+  expect bound.might_beat(211) and not bound.might_beat(210)
+  expect pool.map(candidate => bound.might_beat_with(211, candidate)) == [true, true, true, false]
+}
+
+test "no prices rule out the best plan" (prices: [Price; 9]) {
+  bound = bound_at(prices) else panic("the teams have candidates")
+  expect bound.might_beat(211)
+  expect bound.might_beat_with(211, pool[0]) and bound.might_beat_with(211, pool[2])
+}
+
+test "there's no bound if a team has no candidates" { expect bound_at([0; 9], [0, 1]) is none }
