@@ -1,0 +1,88 @@
+// The revised simplex method, for equations whose columns hold only zeros and ones. A column is
+// given as the rows that have a one. The caller chooses the columns to bring into the basis.
+
+// Amounts that are this close are taken to be equal.
+pub const tolerance = 1e-7
+
+// Each row has a slot in the basis, for one column and the amount of it that's used.
+pub type Simplex {
+  pub readonly amounts: List<F64>,
+  pub readonly duals: List<F64>,
+  inverse: List<List<F64>>,
+  // Imagined, tiny additions to the amounts. They break ties, so that the method doesn't cycle.
+  nudges: List<F64>,
+}
+
+// Starts with a column in each slot that has a one in that row alone. Call `set_costs` next.
+pub fn Simplex.new(take totals: List<F64>) -> Simplex {
+  size = totals.size
+  Simplex {
+    amounts: totals,
+    duals: List.filled(size, 0.0),
+    inverse: List.filled_by(size, i => List.filled_by(size, j => if i == j { 1.0 } else { 0.0 })),
+    nudges: List.filled(size, 1.0),
+  }
+}
+
+// Gives the column in each slot a new cost.
+pub fn Simplex.set_costs(edit self, costs: [F64]) {
+  @duals.fill(0.0)
+  for slot, cost in costs {
+    add_scaled(edit @duals, @inverse[slot], cost)
+    @nudges[slot] = 1.0 + F64(slot + 2).sqrt() % 1.0
+  }
+}
+
+// How much the total cost would change for each unit of this column.
+pub inline fn Simplex.reduced_cost(self, rows: [Int], cost: F64) -> F64 {
+  var reduced = cost
+  for row in rows { reduced -= @duals[row] }
+  reduced
+}
+
+// Brings in as much of a column as will fit, and returns the slot that it takes. Returns none if
+// nothing limits it.
+pub fn Simplex.bring_in(edit self, rows: [Int], cost: F64) -> Int? {
+  reduced = @reduced_cost(rows, cost)
+  var rates = List.filled(@amounts.size, 0.0)
+  for slot, line in @inverse {
+    for row in rows { rates[slot] += line[row] }
+  }
+
+  leaving = try @first_to_run_out(rates)
+  amount = @amounts[leaving] / rates[leaving]
+  nudge = @nudges[leaving] / rates[leaving]
+  line = @inverse[leaving].map(entry => entry / rates[leaving])
+  for slot, rate in rates {
+    if rate.abs() < 1e-12 { continue }
+    @amounts[slot] = max(@amounts[slot] - rate * amount, 0.0)
+    @nudges[slot] -= rate * nudge
+    add_scaled(edit @inverse[slot], line, -rate)
+  }
+
+  add_scaled(edit @duals, line, reduced)
+  @amounts[leaving] = amount
+  @nudges[leaving] = nudge
+  @inverse[leaving] = line
+  leaving
+}
+
+fn Simplex.first_to_run_out(self, rates: [F64]) -> Int? {
+  var first: Int? = none, least = F64.infinity(), least_nudge = 0.0
+  for slot, rate in rates {
+    if rate < 10.0 * tolerance { continue }
+    room = @amounts[slot] / rate
+    nudge = @nudges[slot] / rate
+    if room < least - tolerance or (room < least + tolerance and nudge < least_nudge) {
+      (first, least, least_nudge) = (slot, room, nudge)
+    }
+  }
+
+  first
+}
+
+simd fn add_scaled(edit target: [F64], source: [F64], factor: F64) {
+  require target.size == source.size
+
+  for at in 0..target.size { target[at] += factor * source[at] }
+}
