@@ -1,0 +1,45 @@
+import ./bound { Bound }
+
+fn lineup(swimmers: [u32; 4], time: u32) -> Candidate {
+  Candidate { lineup: swimmers, time, bracket: 0 }
+}
+
+fn two_teams(take pool: List<Candidate>) -> (Branch, Relaxation) {
+  branch = Branch { pool, must_swim: List.filled(20, false) }
+  var relaxation = Relaxation(20, [0, 0], 1000)
+  relaxation.solve(branch)
+  (branch, relaxation)
+}
+
+fn might_beat(limit: Int, branch: Branch, relaxation: Relaxation) -> Bool {
+  Bound.of(branch, [0, 0], relaxation.prices()) is some(bound) and bound.might_beat(limit)
+}
+
+test "when no blend helps, it gives the best plan and prices that show it" {
+  pool = [lineup([4, 5, 6, 7], 110), lineup([0, 5, 6, 7], 100), lineup([0, 1, 2, 3], 100)]
+  (branch, relaxation) = two_teams(pool)
+  expect relaxation.rounded_plan([0, 0]) == [pool[2], pool[0]]
+  expect might_beat(211, branch, relaxation) and not might_beat(210, branch, relaxation)
+  expect relaxation.open_question(branch) is none
+}
+
+test "its prices rule out teams that all need the same swimmer" {
+  (branch, relaxation) = two_teams([lineup([0, 1, 2, 3], 100), lineup([0, 5, 6, 7], 100)])
+  expect relaxation.rounded_plan([0, 0]) is none
+  expect not might_beat(1000, branch, relaxation)
+}
+
+test "either answer to its question does away with a blend" {
+  // Each two of the fast lineups share a swimmer, so a plan has one, but a blend has half of each.
+  fast = [lineup([0, 1, 3, 4], 100), lineup([1, 2, 5, 6], 100), lineup([2, 0, 7, 8], 100)]
+  (branch, blended) = two_teams(fast + [lineup([9, 10, 11, 12], 200)])
+  expect might_beat(251, branch, blended) and not might_beat(250, branch, blended)
+
+  question = blended.open_question(branch) else panic("there's a blend")
+  answer = each(true, false)
+  side = branch.where_answer_is(question, answer)
+  var relaxation = blended
+  relaxation.answer(question, answer)
+  relaxation.solve(side)
+  expect might_beat(301, side, relaxation) and not might_beat(300, side, relaxation)
+}
