@@ -31,6 +31,9 @@ pub fn Bound.of(branch: Branch, bracket_of: [u32], proposed: [Price]) -> Bound? 
   Bound { floor: bracket_of.sum(bracket => cheapest[bracket]) - prices.sum(), prices, cheapest }
 }
 
+// No plan in the branch has a lower total than this.
+pub fn Bound.lowest_total(self) -> Int { max(@floor, 0).ceil_div(parts) }
+
 // Whether the branch might have a plan whose total is under `limit`.
 pub fn Bound.might_beat(self, limit: Int) -> Bool { @floor <= (limit - 1) * parts }
 

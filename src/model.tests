@@ -71,12 +71,13 @@ pub fn random_club(seed: u64, size: Size, team_count: Size) -> (List<Swimmer>, L
     roster.push(swimmer(20 + rng.below(age_spread), times))
   }
 
-  for _ in 0..team_count {
-    lowest = 80 + 3 * age_spread / 2 + rng.below(age_spread) - width / 2 - 1
-    if teams.last() is some(last) and rng.below(3) == 0 {
+  // A bracket is near the age sum of some four swimmers, so that it can often be filled.
+  for quartet in roster.chunks(4).list().first_items(team_count) {
+    lowest = quartet.sum(each => each.age) - rng.below(width)
+    if teams.last() is some(last) and rng.below(4) == 0 {
       teams.push(copy last)
     } else {
-      teams.push(team(lowest, lowest + rng.below(width)))
+      teams.push(team(lowest, lowest + width - 1))
     }
   }
 

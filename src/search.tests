@@ -36,13 +36,33 @@ test "the longest times and the widest bracket" {
 
 test "agrees with the model, on clubs that can and can't fill their teams" {
   set_time_limit(120s)
+  (size, team_count, clubs) =
+    each((7, 1, 100), (8, 2, 200), (11, 2, 200), (12, 3, 100), (14, 3, 40))
   var filled = 0
-  for seed in 0..300 {
-    (roster, teams) = random_club(u64(seed), 7 + seed % 4, 1 + seed % 3 % 2)
+  for seed in 0..clubs {
+    (roster, teams) = random_club(u64(seed), size, team_count)
     expected = lowest_total(roster, teams)
     expect best_total(roster, teams) == expected
     if expected is not none { filled += 1 }
   }
 
-  expect 100 < filled < 270
+  expect clubs / 4 < filled < clubs
+}
+
+test "agrees with the model on any seed" (seed: u64) {
+  set_time_limit(120s)
+  (roster, teams) = random_club(seed, 9, 2)
+  expect best_total(roster, teams) == lowest_total(roster, teams)
+}
+
+test "advice that's no use slows the search, but doesn't change its answer" {
+  for seed in 0..60 {
+    (roster, teams) = random_club(u64(seed), 9, 2)
+    pool = candidates.list(roster, teams.map(each => each.bracket))
+    unsolved = Relaxation(9, [0, 1], 1)
+    var search = Search { bracket_of: [0, 1], limit: 10_000_000 }
+    search.explore(Branch { pool, must_swim: List.filled(9, false) }, unsolved)
+    found = search.best.map(plan => checked_total(roster, teams, plan.map(each => each.lineup)))
+    expect found == lowest_total(roster, teams)
+  }
 }
