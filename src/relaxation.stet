@@ -16,7 +16,7 @@ type Column = spare(row: Int) | lineup(Candidate) | barred
 pub type Relaxation { simplex: Simplex, basis: List<Column>, swimmers: Size, penalty: F64 }
 
 // A column has to save this many hundredths to be worth bringing in.
-const least_saving = 1e-3
+pub const least_saving = 1e-3
 
 // A smaller amount of a column is taken to be a rounding error.
 const least_amount = 1e-5
@@ -33,11 +33,15 @@ pub fn Relaxation.new(swimmers: Size, bracket_of: [u32], ceiling: Int) -> Relaxa
   Relaxation { simplex: Simplex(totals), basis, swimmers, penalty: 16.0 * F64(ceiling) }
 }
 
-// Bars the lineups in use that this answer rules out.
-pub fn Relaxation.answer(edit self, question: Question, answer: Bool) {
-  for edit column in @basis {
+// Solves `side`, which is the part of the last branch that gives this answer.
+pub fn Relaxation.after_answer(self, question: Question, answer: Bool, side: Branch) -> Relaxation {
+  var next = copy self
+  for edit column in next.basis {
     if column is :lineup(candidate) and not question.allows(answer, candidate) { column = :barred }
   }
+
+  next.solve(side)
+  next
 }
 
 // The pool is too long to scan for each step, so the steps work from a shortlist until it runs dry.
@@ -130,35 +134,38 @@ pub fn Relaxation.rounded_plan(self, bracket_of: [u32]) -> List<Candidate>? {
   plan
 }
 
-// Returns a question that the blend answers both ways, so that neither side can keep it. Who swims
-// which stroke comes first, since that settles the total, and there may be very many ways to deal
-// the same swimmers into teams.
-pub fn Relaxation.open_question(self, branch: Branch) -> Question? {
-  @most_even(branch, _ => [:swims])
-    else @most_even(branch, _ => List.filled_by(4, stroke => Topic.stroke(stroke)))
-    else @most_even(branch, candidate => [:bracket(candidate.bracket)])
-    else @most_even(branch, candidate => candidate.lineup.map(other => Topic.teammate(other)))
+pub fn Relaxation.total_cost(self, branch: Branch) -> F64 {
+  var total = 0.0
+  for slot, column in @basis { total += @simplex.amounts[slot] * @cost(column, branch) }
+  total
 }
 
-fn Relaxation.most_even(self, branch: Branch, topics: fn(Candidate) -> List<Topic>) -> Question? {
-  var best: Question? = none, most = least_amount
+// How much of the swimmer the blend has on each side of a question.
+pub data Split { question: Question, yes: F64, no: F64 }
+
+// Returns the questions that the blend answers both ways, so that neither side can keep it.
+pub fn Relaxation.splits(self, branch: Branch) -> List<Split> {
+  var asked = Set<Question>()
   for slot, column in @basis {
     :lineup(candidate) = column else continue
     if not (least_amount < @simplex.amounts[slot] < 1.0 - least_amount) { continue }
-    for about in topics(candidate) {
-      for swimmer in candidate.lineup {
-        question = Question { swimmer, about }
-        minority = @minority(question, branch)
-        if minority > most { (best, most) = (question, minority) }
+    for stroke, swimmer in candidate.lineup {
+      for about in [Topic.swims, :stroke(stroke), :bracket(candidate.bracket)] {
+        _ = asked.add(Question { swimmer, about })
+      }
+
+      for other in candidate.lineup {
+        if other > swimmer { _ = asked.add(Question { swimmer, about: :teammate(other) }) }
       }
     }
   }
 
-  best
+  asked
+    .map(question => @split(question, branch))
+    .filter(each => min(each.yes, each.no) > least_amount)
 }
 
-// How much of the swimmer gives the less common answer.
-fn Relaxation.minority(self, question: Question, branch: Branch) -> F64 {
+fn Relaxation.split(self, question: Question, branch: Branch) -> Split {
   var yes = 0.0, no = 0.0
   for slot, column in @basis {
     amount = @simplex.amounts[slot]
@@ -171,5 +178,5 @@ fn Relaxation.minority(self, question: Question, branch: Branch) -> F64 {
     }
   }
 
-  min(yes, no)
+  Split { question, yes, no }
 }

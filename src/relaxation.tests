@@ -20,7 +20,7 @@ test "when no blend helps, it gives the best plan and prices that show it" {
   (branch, relaxation) = two_teams(pool)
   expect relaxation.rounded_plan([0, 0]) == [pool[2], pool[0]]
   expect might_beat(211, branch, relaxation) and not might_beat(210, branch, relaxation)
-  expect relaxation.open_question(branch) is none
+  expect relaxation.splits(branch).is_empty()
 }
 
 test "its prices rule out teams that all need the same swimmer" {
@@ -29,17 +29,23 @@ test "its prices rule out teams that all need the same swimmer" {
   expect not might_beat(1000, branch, relaxation)
 }
 
-test "either answer to its question does away with a blend" {
+test "either answer to a split does away with a blend" {
   // Each two of the fast lineups share a swimmer, so a plan has one, but a blend has half of each.
   fast = [lineup([0, 1, 3, 4], 100), lineup([1, 2, 5, 6], 100), lineup([2, 0, 7, 8], 100)]
   (branch, blended) = two_teams(fast + [lineup([9, 10, 11, 12], 200)])
   expect might_beat(251, branch, blended) and not might_beat(250, branch, blended)
 
-  question = blended.open_question(branch) else panic("there's a blend")
-  answer = each(true, false)
-  side = branch.where_answer_is(question, answer)
-  var relaxation = blended
-  relaxation.answer(question, answer)
-  relaxation.solve(side)
-  expect might_beat(301, side, relaxation) and not might_beat(300, side, relaxation)
+  splits = blended.splits(branch)
+  expect not splits.is_empty()
+  for split in splits {
+    var has_best = false
+    for answer in [true, false] {
+      side = branch.where_answer_is(split.question, answer)
+      relaxation = blended.after_answer(split.question, answer, side)
+      expect not relaxation.splits(side).any(each => each.question == split.question)
+      if might_beat(301, side, relaxation) { has_best = true }
+    }
+
+    expect has_best
+  }
 }

@@ -2,6 +2,7 @@
 import ./bound { Bound }
 import ./branch { Branch }
 import ./candidates { Candidate }
+import ./guide { Guide }
 import ./relaxation { Relaxation }
 import ./relay { Bracket, Lineup, Swimmer, Team }
 
@@ -34,10 +35,10 @@ fn best_in(root: Branch, bracket_of: [u32]) -> List<Candidate>? {
   relaxation.solve(root)
   bound = try Bound.of(root, bracket_of, relaxation.prices())
 
-  var margin = 1
+  var search = Search { bracket_of, limit: 0 }, margin = 1
   loop {
     limit = min(bound.lowest_total() + margin, ceiling)
-    var search = Search { bracket_of, limit }
+    search.limit = limit
     search.explore(root, relaxation)
     if search.best is not none or limit == ceiling { return search.best }
     margin *= 4
@@ -45,7 +46,12 @@ fn best_in(root: Branch, bracket_of: [u32]) -> List<Candidate>? {
 }
 
 // Only plans whose total is under `limit` are of interest. Each one that's found lowers it.
-type Search { bracket_of: List<u32>, limit: Int, best: List<Candidate>? = none }
+type Search {
+  bracket_of: List<u32>,
+  limit: Int,
+  best: List<Candidate>? = none,
+  guide: Guide = Guide(),
+}
 
 fn Search.explore(edit self, branch: Branch, relaxation: Relaxation) {
   if relaxation.rounded_plan(@bracket_of) is some(plan) and @is_plan(branch.pool, plan) {
@@ -60,14 +66,11 @@ fn Search.explore(edit self, branch: Branch, relaxation: Relaxation) {
   }
 
   // With no blend left, the bound would have ended this branch, but for rounding errors.
-  question = relaxation.open_question(hopeful) else return @try_all(hopeful.pool, [])
+  split = @guide.choose(relaxation, hopeful, @limit) else return @try_all(hopeful.pool, [])
   for answer in [true, false] {
     if not bound.might_beat(@limit) { return }
-    side = hopeful.where_answer_is(question, answer)
-    var next = relaxation
-    next.answer(question, answer)
-    next.solve(side)
-    @explore(side, next)
+    side = hopeful.where_answer_is(split.question, answer)
+    @explore(side, @guide.follow(relaxation, hopeful, split, answer, side, @limit))
   }
 }
 

@@ -1,13 +1,18 @@
 // The revised simplex method, for equations whose columns hold only zeros and ones. A column is
 // given as the rows that have a one. The caller chooses the columns to bring into the basis.
+import math
 
 // Amounts that are this close are taken to be equal.
-pub const tolerance = 1e-7
+const tolerance = 1e-9
+
+// Dividing by less than this would magnify rounding errors too much.
+const least_rate = 1e-6
 
 // Each row has a slot in the basis, for one column and the amount of it that's used.
 pub type Simplex {
   pub readonly amounts: List<F64>,
   pub readonly duals: List<F64>,
+  totals: List<F64>,
   inverse: List<List<F64>>,
   // Imagined, tiny additions to the amounts. They break ties, so that the method doesn't cycle.
   nudges: List<F64>,
@@ -17,18 +22,21 @@ pub type Simplex {
 pub fn Simplex.new(take totals: List<F64>) -> Simplex {
   size = totals.size
   Simplex {
-    amounts: totals,
+    amounts: copy totals,
+    totals,
     duals: List.filled(size, 0.0),
     inverse: List.filled_by(size, i => List.filled_by(size, j => if i == j { 1.0 } else { 0.0 })),
     nudges: List.filled(size, 1.0),
   }
 }
 
-// Gives the column in each slot a new cost.
+// Gives the column in each slot a new cost. The duals and amounts are worked out afresh, which
+// sheds the rounding errors that have built up in them.
 pub fn Simplex.set_costs(edit self, costs: [F64]) {
   @duals.fill(0.0)
   for slot, cost in costs {
     add_scaled(edit @duals, @inverse[slot], cost)
+    @amounts[slot] = max(math.dot(@inverse[slot], @totals), 0.0)
     @nudges[slot] = 1.0 + F64(slot + 2).sqrt() % 1.0
   }
 }
@@ -70,7 +78,7 @@ pub fn Simplex.bring_in(edit self, rows: [Int], cost: F64) -> Int? {
 fn Simplex.first_to_run_out(self, rates: [F64]) -> Int? {
   var first: Int? = none, least = F64.infinity(), least_nudge = 0.0
   for slot, rate in rates {
-    if rate < 10.0 * tolerance { continue }
+    if rate < least_rate { continue }
     room = @amounts[slot] / rate
     nudge = @nudges[slot] / rate
     if room < least - tolerance or (room < least + tolerance and nudge < least_nudge) {

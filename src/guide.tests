@@ -1,0 +1,27 @@
+import ./candidates { Candidate }
+
+fn lineup(swimmers: [u32; 4], time: u32) -> Candidate {
+  Candidate { lineup: swimmers, time, bracket: 0 }
+}
+
+fn solved(take pool: List<Candidate>) -> (Branch, Relaxation) {
+  branch = Branch { pool, must_swim: List.filled(13, false) }
+  var relaxation = Relaxation(13, [0, 0], 1000)
+  relaxation.solve(branch)
+  (branch, relaxation)
+}
+
+test "asks the question that raises the cost most" {
+  // The blend has half of each lineup, but every plan needs the slow one.
+  fast = [lineup([0, 1, 3, 4], 100), lineup([1, 2, 5, 6], 100), lineup([2, 0, 7, 8], 100)]
+  (branch, relaxation) = solved(fast + [lineup([9, 10, 11, 12], 200)])
+  var guide = Guide()
+  split = guide.choose(relaxation, branch, 1000) else panic("there's a blend")
+  expect split.question.swimmer >= 9 and split.question.about == :swims
+}
+
+test "has nothing to ask when there's no blend" {
+  (branch, relaxation) = solved([lineup([0, 1, 2, 3], 100), lineup([4, 5, 6, 7], 100)])
+  var guide = Guide()
+  expect guide.choose(relaxation, branch, 1000) is none
+}
