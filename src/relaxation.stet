@@ -13,7 +13,13 @@ type Column = spare(row: Int) | lineup(Candidate) | barred
 
 // What the rules forbid is allowed at the cost `penalty`, so that there's always a solution, and a
 // branch can start from its parent's.
-pub type Relaxation { simplex: Simplex, basis: List<Column>, swimmers: Size, penalty: F64 }
+pub type Relaxation {
+  simplex: Simplex,
+  basis: List<Column>,
+  swimmers: Size,
+  ceiling: F64,
+  penalty: F64,
+}
 
 // A column has to save this many hundredths to be worth bringing in.
 pub const least_saving = 1e-3
@@ -30,7 +36,7 @@ pub fn Relaxation.new(swimmers: Size, bracket_of: [u32], ceiling: Int) -> Relaxa
   }
 
   basis = List.filled_by(totals.size, row => Column.spare(row))
-  Relaxation { simplex: Simplex(totals), basis, swimmers, penalty: 16.0 * F64(ceiling) }
+  Relaxation { simplex: Simplex(totals), basis, swimmers, ceiling: F64(ceiling), penalty: 0.0 }
 }
 
 // Solves `side`, which is the part of the last branch that gives this answer.
@@ -44,8 +50,27 @@ pub fn Relaxation.after_answer(self, question: Question, answer: Bool, side: Bra
   next
 }
 
-// The pool is too long to scan for each step, so the steps work from a shortlist until it runs dry.
+// A high penalty magnifies rounding errors, so it starts low. But if the ages miss the brackets by
+// one year, a blend can fill all but a sliver of a team, and that has to cost more than any plan.
 pub fn Relaxation.solve(edit self, branch: Branch) {
+  @penalty = @ceiling
+  loop {
+    @minimize(branch)
+    if @total_cost(branch) >= @ceiling or not @pays_penalty(branch) { return }
+    @penalty *= 8.0
+  }
+}
+
+fn Relaxation.pays_penalty(self, branch: Branch) -> Bool {
+  for slot, column in @basis {
+    if @simplex.amounts[slot] > least_amount and @cost(column, branch) == @penalty { return true }
+  }
+
+  false
+}
+
+// The pool is too long to scan for each step, so the steps work from a shortlist until it runs dry.
+fn Relaxation.minimize(edit self, branch: Branch) {
   // This is far more than it takes, unless rounding errors send it in circles.
   var steps_left = 200 * @basis.size
   while steps_left > 0 {

@@ -1,3 +1,6 @@
+import graph
+import random
+import ./clock { Time }
 import ./model { checked_total, lowest_total, random_club, swimmer, team }
 
 fn best_total(roster: [Swimmer], teams: [Team]) -> Int? {
@@ -65,4 +68,63 @@ test "advice that's no use slows the search, but doesn't change its answer" {
     found = search.best.map(plan => checked_total(roster, teams, plan.map(each => each.lineup)))
     expect found == lowest_total(roster, teams)
   }
+}
+
+// The rest are at the real size, which is beyond the model.
+
+// Swimmers slow down with age, and all swim freestyle, but one in five lacks each other stroke.
+fn large_club(seed: u64, size: Size) -> List<Swimmer> {
+  var rng = random.new(seed), roster = List<Swimmer>()
+  for _ in 0..size {
+    age = 22 + rng.below(61)
+    var times: [Time?; 4] = [none; 4]
+    for stroke in 0..4 {
+      if rng.below(5) > 0 or stroke == 3 { times[stroke] = 2400 + 30 * age + rng.below(800) }
+    }
+
+    roster.push(swimmer(age, times))
+  }
+
+  roster
+}
+
+// A team for each four swimmers in turn, in the usual 40-year bracket that they fall in.
+fn usual_teams(roster: [Swimmer], count: Size) -> List<Team> {
+  List.filled_by(count, at => {
+    lowest = roster[4 * at..4 * at + 4].sum(each => each.age) / 40 * 40
+    team(lowest, lowest + 39)
+  })
+}
+
+test "with open brackets, it agrees with the library's assignment solver" {
+  set_time_limit(120s)
+  roster = large_club(u64(each(0..3)), 32)
+  seats = 4 * each(3, 8)
+  var costs = List<u32>()
+  for seat in 0..seats {
+    for each in roster { costs.push(u32(each.times[seat % 4] else 1_000_000)) }
+  }
+
+  var expected = 0
+  for seat, chosen in graph.min_cost_assignment(seats, roster.size, costs) {
+    expected += costs[seat * roster.size + Int(chosen else panic("there are enough swimmers"))]
+  }
+
+  expect best_total(roster, List.filled(seats / 4, team(0, 600))) == expected
+}
+
+test "the order of the swimmers and teams doesn't change the total" {
+  set_time_limit(120s)
+  roster = large_club(u64(each(0..3)), 36)
+  teams = usual_teams(roster, each(5, 9))
+  total = best_total(roster, teams) else panic("there's a plan")
+  expect best_total(roster.reversed(), teams.reversed()) == total
+}
+
+test "sees promptly that a whole club is one year too old for its brackets" {
+  set_time_limit(120s)
+  roster = large_club(u64(each(0..3)), 36)
+  var teams = roster.chunks(4).map(four => team(0, four.sum(each => each.age)))
+  teams[0].bracket.highest -= 1
+  expect best_plan(roster, teams) is none
 }
