@@ -1,6 +1,9 @@
 // Lists the lineups that the search chooses among. Four swimmers have the same age sum whoever
 // swims what, so only their fastest order is worth keeping.
-import ./relay { Bracket, Lineup, Swimmer, age_sum, lineup_time }
+import ./relay {
+  Bracket, Lineup, Swimmer, age_sum, lineup_time, all_different, can_swim, hundredths,
+  is_drawn_from, is_legal, years,
+}
 
 // `bracket` is a position in the list of brackets. A large roster has millions of these, so the
 // fields are narrow.
@@ -14,19 +17,94 @@ pub fn Candidate.overlaps(self, other: Candidate) -> Bool {
   @lineup.any(swimmer => other.has(swimmer))
 }
 
+// The candidate keeps the rules, and has the right time.
+pub spec fn Candidate.is_right(self, roster: [Swimmer], brackets: [Bracket]) -> Bool {
+  @bracket < brackets.size
+    and is_legal(roster, brackets[@bracket], @lineup)
+    and @time == hundredths(roster, @lineup)
+}
+
+// A plan loses nothing by taking the candidate in place of this lineup.
+pub spec fn Candidate.stands_for(self, roster: [Swimmer], bracket: Int, lineup: Lineup) -> Bool {
+  @bracket == bracket and is_drawn_from(@lineup, lineup) and @time <= hundredths(roster, lineup)
+}
+
+pub spec fn covers(pool: [Candidate], roster: [Swimmer], bracket: Int, lineup: Lineup) -> Bool {
+  any candidate in pool { candidate.stands_for(roster, bracket, lineup) }
+}
+
 // Returns a candidate for every four swimmers who can cover the strokes, in each bracket they fit.
 pub fn list(roster: [Swimmer], brackets: [Bracket]) -> List<Candidate> {
+  claim every candidate in result { candidate.is_right(roster, brackets) }
+  claim every at, bracket in brackets {
+    every lineup: Lineup {
+      if is_legal(roster, bracket, lineup) { covers(result, roster, at, lineup) }
+    }
+  }
+
   var found = List<Candidate>()
   size = u32(roster.size)
   for d in 0..size {
+    invariant is_complete_below(found, roster, brackets, 0, 0, 0, d)
+
     for c in 0..d {
+      invariant is_complete_below(found, roster, brackets, 0, 0, c, d)
+
       for b in 0..c {
-        for a in 0..b { add_quartet(edit found, roster, brackets, [a, b, c, d]) }
+        invariant is_complete_below(found, roster, brackets, 0, b, c, d)
+
+        for a in 0..b {
+          invariant is_complete_below(found, roster, brackets, a, b, c, d)
+
+          add_quartet(edit found, roster, brackets, [a, b, c, d])
+        }
       }
     }
   }
 
   found
+}
+
+// The pool is right, and covers each lineup whose swimmers `list` reaches before a, b, c and d.
+spec fn is_complete_below(
+  pool: [Candidate],
+  roster: [Swimmer],
+  brackets: [Bracket],
+  a: Int,
+  b: Int,
+  c: Int,
+  d: Int,
+) -> Bool {
+  (every candidate in pool { candidate.is_right(roster, brackets) })
+    and every at, bracket in brackets {
+      every lineup: Lineup {
+        if is_legal(roster, bracket, lineup) and comes_before(in_order(lineup), a, b, c, d) {
+          covers(pool, roster, at, lineup)
+        }
+      }
+    }
+}
+
+spec fn comes_before(quartet: Lineup, a: Int, b: Int, c: Int, d: Int) -> Bool {
+  [w, x, y, z] = quartet
+  z < d or (z == d and (y < c or (y == c and (x < b or (x == b and w < a)))))
+}
+
+// The same swimmers, in the roster's order.
+spec fn in_order(lineup: Lineup) -> Lineup {
+  opaque
+
+  claim is_drawn_from(result, lineup) and is_drawn_from(lineup, result)
+  claim if all_different(lineup) { result[0] < result[1] < result[2] < result[3] }
+
+  [a, b, c, d] = lineup
+  inner = (max(min(a, b), min(c, d)), min(max(a, b), max(c, d)))
+  [
+    min(min(a, b), min(c, d)),
+    min(inner.0, inner.1),
+    max(inner.0, inner.1),
+    max(max(a, b), max(c, d)),
+  ]
 }
 
 fn add_quartet(
@@ -35,6 +113,17 @@ fn add_quartet(
   brackets: [Bracket],
   quartet: Lineup,
 ) {
+  proved require all_different(quartet)
+  claim (old found).is_prefix_of(found)
+  claim every at in old found.size..found.size { found[at].is_right(roster, brackets) }
+  claim every at, bracket in brackets {
+    every lineup: Lineup {
+      if is_legal(roster, bracket, lineup) and is_drawn_from(lineup, quartet) {
+        covers(found, roster, at, lineup)
+      }
+    }
+  }
+
   ages = age_sum(roster, quartet)
   for at, bracket in brackets {
     if bracket.lowest <= ages <= bracket.highest {
@@ -46,6 +135,19 @@ fn add_quartet(
 
 // Returns none if these four can't cover all the strokes.
 fn fastest_order(roster: [Swimmer], quartet: Lineup) -> (Lineup, Int)? {
+  proved require all_different(quartet)
+  claim if result is some((lineup, time)) {
+    can_swim(roster, lineup)
+      and is_drawn_from(lineup, quartet)
+      and time == hundredths(roster, lineup)
+  }
+
+  claim every rival: Lineup {
+    if can_swim(roster, rival) and is_drawn_from(rival, quartet) {
+      result is some((_, time)) and time <= hundredths(roster, rival)
+    }
+  }
+
   var best: (Lineup, Int)? = none
   for order in orders {
     lineup = [quartet[order[0]], quartet[order[1]], quartet[order[2]], quartet[order[3]]]

@@ -23,14 +23,66 @@ pub data Team { name: Text, bracket: Bracket }
 pub type Lineup = [u32; 4]
 
 pub fn age_sum(roster: [Swimmer], lineup: Lineup) -> Int {
+  claim result == years(roster, lineup)
+
   roster[lineup[0]].age + roster[lineup[1]].age + roster[lineup[2]].age + roster[lineup[3]].age
 }
 
 // Returns none if someone has no time for the stroke that they're given.
 pub fn lineup_time(roster: [Swimmer], lineup: Lineup) -> Int? {
+  claim if all_different(lineup) { (result is not none) == can_swim(roster, lineup) }
+  claim if result is some(time) { time == hundredths(roster, lineup) }
+
   back = try roster[lineup[0]].times[0]
   breast = try roster[lineup[1]].times[1]
   fly = try roster[lineup[2]].times[2]
   free = try roster[lineup[3]].times[3]
   back + breast + fly + free
+}
+
+// The rules, as the proofs state them.
+
+// Four different swimmers of the roster, each with a time for the stroke that they're given.
+pub spec fn can_swim(roster: [Swimmer], lineup: Lineup) -> Bool {
+  all_different(lineup) and every stroke in 0..4 {
+    lineup[stroke] < roster.size and roster[lineup[stroke]].times[stroke] is not none
+  }
+}
+
+pub spec fn all_different(lineup: Lineup) -> Bool {
+  [a, b, c, d] = lineup
+  a != b and a != c and a != d and b != c and b != d and c != d
+}
+
+pub spec fn is_legal(roster: [Swimmer], bracket: Bracket, lineup: Lineup) -> Bool {
+  can_swim(roster, lineup) and bracket.lowest <= years(roster, lineup) <= bracket.highest
+}
+
+pub spec fn years(roster: [Swimmer], lineup: Lineup) -> Int {
+  [a, b, c, d] = lineup
+  age_of(roster, a) + age_of(roster, b) + age_of(roster, c) + age_of(roster, d)
+}
+
+pub spec fn hundredths(roster: [Swimmer], lineup: Lineup) -> Int {
+  [a, b, c, d] = lineup
+  leg(roster, a, 0) + leg(roster, b, 1) + leg(roster, c, 2) + leg(roster, d, 3)
+}
+
+// A spec needs a value for every input. These two only give 0 where `can_swim` is false.
+pub spec fn age_of(roster: [Swimmer], swimmer: u32) -> Int {
+  if swimmer < roster.size { roster[swimmer].age } else { 0 }
+}
+
+pub spec fn leg(roster: [Swimmer], swimmer: u32, stroke: Int) -> Int {
+  if swimmer < roster.size and 0 <= stroke < 4 { roster[swimmer].times[stroke] else 0 } else { 0 }
+}
+
+pub spec fn swims_in(swimmer: Int, lineup: Lineup) -> Bool {
+  lineup[0] == swimmer or lineup[1] == swimmer or lineup[2] == swimmer or lineup[3] == swimmer
+}
+
+// Whether everyone in `lineup` is in `other` too.
+pub spec fn is_drawn_from(lineup: Lineup, other: Lineup) -> Bool {
+  [a, b, c, d] = lineup
+  swims_in(a, other) and swims_in(b, other) and swims_in(c, other) and swims_in(d, other)
 }
