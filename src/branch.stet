@@ -1,12 +1,49 @@
 // A branch of the search is the plans that are made of some of the candidates, and that use certain
 // swimmers. It's split in two by a question about one swimmer.
 import ./candidates { Candidate }
+import ./relay { all_different, share_a_swimmer, swims_in }
 
 pub data Branch { pool: List<Candidate>, must_swim: List<Bool> }
 
+// Each team has a candidate of its own bracket from the pool, and no two share a swimmer.
+pub spec fn is_plan_from(pool: [Candidate], bracket_of: [u32], plan: [Candidate]) -> Bool {
+  plan.size == bracket_of.size and starts_a_plan(pool, bracket_of, plan)
+}
+
+pub spec fn starts_a_plan(pool: [Candidate], bracket_of: [u32], plan: [Candidate]) -> Bool {
+  plan.size <= bracket_of.size
+    and (every team, candidate in plan {
+      pool.has(candidate) and candidate.bracket == bracket_of[team]
+    })
+    and are_apart(plan)
+}
+
+pub spec fn are_apart(plan: [Candidate]) -> Bool {
+  every later in 0..plan.size {
+    every earlier in 0..later {
+      not share_a_swimmer(plan[earlier].lineup, plan[later].lineup)
+    }
+  }
+}
+
+pub spec fn is_used(swimmer: Int, plan: [Candidate]) -> Bool {
+  any candidate in plan { swims_in(swimmer, candidate.lineup) }
+}
+
+pub spec fn total(plan: [Candidate]) -> Int { plan.sum(candidate => Int(candidate.time)) }
+
+pub spec fn Branch.holds(self, bracket_of: [u32], plan: [Candidate]) -> Bool {
+  is_plan_from(@pool, bracket_of, plan)
+    and (every candidate in plan { all_different(candidate.lineup) })
+    and every swimmer, must in @must_swim {
+      if must { is_used(swimmer, plan) }
+    }
+}
+
 // Does this swimmer swim at all, swim this stroke, swim in this bracket or swim with this teammate?
 pub data Question { swimmer: u32, about: Topic }
-pub type Topic = swims | stroke(Int) | bracket(u32) | teammate(u32)
+pub type Topic = swims | stroke(Leg) | bracket(u32) | teammate(u32)
+pub type Leg = Int where 0 <= it < 4
 
 // Whether a plan that has this candidate could give this answer.
 pub fn Question.allows(self, answer: Bool, candidate: Candidate) -> Bool {
@@ -19,9 +56,24 @@ pub fn Question.allows(self, answer: Bool, candidate: Candidate) -> Bool {
   }
 }
 
+pub spec fn Question.answer_of(self, plan: [Candidate]) -> Bool {
+  any candidate in plan { candidate.has(@swimmer) and @allows(true, candidate) }
+}
+
 // Returns the part of the branch that gives this answer. A plan that leaves the swimmer out
 // answers no.
 pub fn Branch.where_answer_is(self, question: Question, answer: Bool) -> Branch {
+  claim every candidate in result.pool { @pool.has(candidate) }
+
+  // No plan is lost: it's on the side of the answer that it gives.
+  claim every bracket_of: List<u32> {
+    every plan: List<Candidate> {
+      if @holds(bracket_of, plan) and question.answer_of(plan) == answer {
+        result.holds(bracket_of, plan)
+      }
+    }
+  }
+
   var must_swim = copy @must_swim
   if answer { must_swim[question.swimmer] = true }
   Branch { pool: @pool.filter(candidate => question.allows(answer, candidate)), must_swim }

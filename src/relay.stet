@@ -86,3 +86,8 @@ pub spec fn is_drawn_from(lineup: Lineup, other: Lineup) -> Bool {
   [a, b, c, d] = lineup
   swims_in(a, other) and swims_in(b, other) and swims_in(c, other) and swims_in(d, other)
 }
+
+pub spec fn share_a_swimmer(lineup: Lineup, other: Lineup) -> Bool {
+  [a, b, c, d] = lineup
+  swims_in(a, other) or swims_in(b, other) or swims_in(c, other) or swims_in(d, other)
+}
