@@ -86,8 +86,24 @@ pub fn Bound.lowest_total(self) -> Int { max(@floor, 0).ceil_div(parts) }
 // Whether the branch might have a plan whose total is under `limit`.
 pub fn Bound.might_beat(self, limit: Int) -> Bool { @floor <= (limit - 1) * parts }
 
-// The same, for the plans that have this candidate.
-pub fn Bound.might_beat_with(self, limit: Int, candidate: Candidate) -> Bool {
+// Drops the candidates that can't be in a plan whose total is under `limit`.
+pub fn Bound.narrow(self, branch: Branch, limit: Int) -> Branch {
+  claim every candidate in result.pool { branch.pool.has(candidate) }
+  claim every bracket_of: List<u32> {
+    every plan: List<Candidate> {
+      if branch.holds(bracket_of, plan) and @admits(plan) and total(plan) < limit {
+        result.holds(bracket_of, plan)
+      }
+    }
+  }
+
+  Branch {
+    pool: branch.pool.filter(candidate => @might_beat_with(limit, candidate)),
+    must_swim: branch.must_swim,
+  }
+}
+
+fn Bound.might_beat_with(self, limit: Int, candidate: Candidate) -> Bool {
   @floor + (cost(@prices, candidate) - @cheapest[candidate.bracket]) <= (limit - 1) * parts
 }
 

@@ -42,6 +42,19 @@ pub fn lineup_time(roster: [Swimmer], lineup: Lineup) -> Int? {
 
 // The rules, as the proofs state them.
 
+// Every team has a legal lineup, and nobody is on two teams.
+pub spec fn keeps_the_rules(roster: [Swimmer], teams: [Team], plan: [Lineup]) -> Bool {
+  plan.size == teams.size
+    and (every at, lineup in plan { is_legal(roster, teams[at].bracket, lineup) })
+    and every later in 0..plan.size {
+      every earlier in 0..later { not share_a_swimmer(plan[earlier], plan[later]) }
+    }
+}
+
+pub spec fn total_time(roster: [Swimmer], plan: [Lineup]) -> Int {
+  plan.sum(lineup => hundredths(roster, lineup))
+}
+
 // Four different swimmers of the roster, each with a time for the stroke that they're given.
 pub spec fn can_swim(roster: [Swimmer], lineup: Lineup) -> Bool {
   all_different(lineup) and every stroke in 0..4 {

@@ -1,42 +1,93 @@
 // Finds the plan with the lowest total time, by branch and bound.
 import ./bound { Bound }
-import ./branch { Branch }
-import ./candidates { Candidate }
+import ./branch { Branch, is_plan_from, starts_a_plan, total }
+import ./candidates { Candidate, covers }
 import ./guide { Guide }
-import ./relaxation { Relaxation }
-import ./relay { Bracket, Lineup, Swimmer, Team }
+import ./relaxation { Relaxation, Split }
+import ./relay { Bracket, Lineup, Swimmer, Team, is_legal, keeps_the_rules, total_time }
+
+part proofs/search
 
 // Returns a lineup for each team, or none if the teams can't all be filled.
 pub fn best_plan(roster: [Swimmer], teams: [Team]) -> List<Lineup>? {
-  if roster.size < 4 * teams.size { return none }
+  claim if result is some(plan) { keeps_the_rules(roster, teams, plan) }
 
-  // Teams with the same bracket share their candidates.
-  var brackets = List<Bracket>(), bracket_of = List<u32>()
-  for team in teams {
-    brackets.push_unique(team.bracket)
-    bracket_of.push(u32(brackets.find(team.bracket) else panic("it was just added")))
+  // If there's any way to fill the teams, it finds one that's at least as fast.
+  claim every rival: List<Lineup> {
+    if keeps_the_rules(roster, teams, rival) {
+      result is some(plan) and total_time(roster, plan) <= total_time(roster, rival)
+    }
   }
 
+  if roster.size < 4 * teams.size {
+    prove every rival: List<Lineup> { not keeps_the_rules(roster, teams, rival) } by {
+      four_for_each_team(roster, teams, rival)
+    }
+
+    return none
+  }
+
+  (brackets, bracket_of) = shared_brackets(teams)
   root = Branch {
     pool: candidates.list(roster, brackets),
     must_swim: List.filled(roster.size, false),
   }
 
-  (try best_in(root, bracket_of)).map(candidate => candidate.lineup)
+  best = best_in(root, bracket_of)
+  prove every rival: List<Lineup> {
+    if keeps_the_rules(roster, teams, rival) {
+      best is some(plan) and total(plan) <= total_time(roster, rival)
+    }
+  } by {
+    has_stand_ins(roster, teams, brackets, bracket_of, root, rival)
+  }
+
+  plan = try best
+  proof is_a_real_plan(roster, teams, brackets, bracket_of, root.pool, plan)
+  plan.map(candidate => candidate.lineup)
+}
+
+// Teams with the same bracket share their candidates. Returns the different brackets, and which of
+// them each team has.
+fn shared_brackets(teams: [Team]) -> (List<Bracket>, List<u32>) {
+  claim gives_brackets(teams, result.0, result.1)
+
+  var brackets = List<Bracket>(), bracket_of = List<u32>()
+  for at, team in teams {
+    invariant gives_brackets(teams[..at], brackets, bracket_of)
+
+    brackets.push_unique(team.bracket)
+    bracket_of.push(u32(brackets.find(team.bracket) else panic("it was just added")))
+  }
+
+  (brackets, bracket_of)
 }
 
 // Looks just above the lower bound first, where few candidates are in the running, and then
 // further and further up.
 fn best_in(root: Branch, bracket_of: [u32]) -> List<Candidate>? {
+  claim if result is some(plan) { is_plan_from(root.pool, bracket_of, plan) }
+  claim every rival: List<Candidate> {
+    if root.holds(bracket_of, rival) { result is some(plan) and total(plan) <= total(rival) }
+  }
+
   var slowest = 0
   for candidate in root.pool { slowest = max(slowest, Int(candidate.time)) }
   ceiling = bracket_of.size * slowest + 1
+  prove every rival: List<Candidate> {
+    if root.holds(bracket_of, rival) { total(rival) < ceiling }
+  } by {
+    sum_bounds(rival, candidate => Int(candidate.time), 0, slowest)
+  }
+
   var relaxation = Relaxation(root.must_swim.size, bracket_of, ceiling)
   relaxation.solve(root)
   bound = try Bound.of(root, bracket_of, relaxation.prices())
 
   var search = Search { bracket_of, limit: 0 }, margin = 1
   loop {
+    invariant search.best is none and search.bracket_of == bracket_of
+
     limit = min(bound.lowest_total() + margin, ceiling)
     search.limit = limit
     search.explore(root, relaxation)
@@ -53,30 +104,59 @@ type Search {
   guide: Guide = Guide(),
 }
 
+// Nothing has changed since `before`, or a better plan has been found in the pool.
+spec fn Search.has_advanced(self, before: Search, pool: [Candidate]) -> Bool {
+  @bracket_of == before.bracket_of
+    and @limit <= before.limit
+    and ((@limit == before.limit and @best == before.best)
+      or (@best is some(plan) and is_plan_from(pool, @bracket_of, plan) and total(plan) == @limit))
+}
+
 fn Search.explore(edit self, branch: Branch, relaxation: Relaxation) {
+  claim @has_advanced(old self, branch.pool)
+  claim every rival: List<Candidate> {
+    if branch.holds(@bracket_of, rival) { @limit <= total(rival) }
+  }
+
   if relaxation.rounded_plan(@bracket_of) is some(plan) and @is_plan(branch.pool, plan) {
     @offer(plan)
   }
 
   bound = Bound.of(branch, @bracket_of, relaxation.prices()) else return
   if not bound.might_beat(@limit) { return }
-  hopeful = Branch {
-    pool: branch.pool.filter(candidate => bound.might_beat_with(@limit, candidate)),
-    must_swim: branch.must_swim,
-  }
+  hopeful = bound.narrow(branch, @limit)
 
   // With no blend left, the bound would have ended this branch, but for rounding errors.
   split = @guide.choose(relaxation, hopeful, @limit) else return @try_all(hopeful.pool, [])
-  for answer in [true, false] {
-    if not bound.might_beat(@limit) { return }
-    side = hopeful.where_answer_is(split.question, answer)
-    @explore(side, @guide.follow(relaxation, hopeful, split, answer, side, @limit))
+  @explore_side(hopeful, relaxation, split, true)
+  if bound.might_beat(@limit) { @explore_side(hopeful, relaxation, split, false) }
+}
+
+fn Search.explore_side(
+  edit self,
+  branch: Branch,
+  relaxation: Relaxation,
+  split: Split,
+  answer: Bool,
+) {
+  claim @has_advanced(old self, branch.pool)
+  claim every rival: List<Candidate> {
+    if branch.holds(@bracket_of, rival) and split.question.answer_of(rival) == answer {
+      @limit <= total(rival)
+    }
   }
+
+  side = branch.where_answer_is(split.question, answer)
+  @explore(side, @guide.follow(relaxation, branch, split, answer, side, @limit))
 }
 
 fn Search.is_plan(self, pool: [Candidate], plan: [Candidate]) -> Bool {
+  claim if result { is_plan_from(pool, @bracket_of, plan) }
+
   if plan.size != @bracket_of.size { return false }
   for at, candidate in plan {
+    invariant starts_a_plan(pool, @bracket_of, plan[..at])
+
     if not (pool.has(candidate) and @can_follow(plan[..at], candidate)) { return false }
   }
 
@@ -91,16 +171,33 @@ fn Search.can_follow(self, chosen: [Candidate], candidate: Candidate) -> Bool {
 
 // Tries every way to fill the teams that come after those in `chosen`.
 fn Search.try_all(edit self, pool: [Candidate], chosen: [Candidate]) {
+  proved require starts_a_plan(pool, @bracket_of, chosen)
+  claim @has_advanced(old self, pool)
+  claim every rival: List<Candidate> {
+    if is_plan_from(pool, @bracket_of, rival) and chosen.is_prefix_of(rival) {
+      @limit <= total(rival)
+    }
+  }
+
   if chosen.size == @bracket_of.size { return @offer(chosen) }
-  for candidate in pool {
+  for at, candidate in pool {
+    invariant @has_advanced(old self, pool)
+    invariant every rival: List<Candidate> {
+      if is_plan_from(pool, @bracket_of, rival)
+          and chosen.is_prefix_of(rival)
+          and pool[..at].has(rival[chosen.size]) {
+        @limit <= total(rival)
+      }
+    }
+
     if @can_follow(chosen, candidate) { @try_all(pool, chosen + [candidate]) }
   }
 }
 
 fn Search.offer(edit self, plan: [Candidate]) {
-  total = plan.sum(candidate => Int(candidate.time))
-  if total < @limit {
-    @limit = total
+  time = plan.sum(candidate => Int(candidate.time))
+  if time < @limit {
+    @limit = time
     @best = copy plan
   }
 }
