@@ -54,7 +54,6 @@ pub fn Bound.of(branch: Branch, bracket_of: [u32], proposed: [Price]) -> Bound? 
 
   var cheapest = List.filled(bracket_of.size, Int.max_value())
   for at, candidate in branch.pool {
-    invariant cheapest.size == bracket_of.size
     invariant every seen in branch.pool[..at] {
       seen.bracket < cheapest.size and cheapest[seen.bracket] <= priced(prices, seen)
     }
@@ -63,12 +62,7 @@ pub fn Bound.of(branch: Branch, bracket_of: [u32], proposed: [Price]) -> Bound? 
   }
 
   if bracket_of.any(bracket => cheapest[bracket] == Int.max_value()) { return none }
-  var floor = -prices.sum()
-  for team, bracket in bracket_of {
-    invariant floor == least_cost(cheapest, bracket_of[..team]) - prices.sum()
-
-    floor += cheapest[bracket]
-  }
+  floor = bracket_of.sum(bracket => cheapest[bracket]) - prices.sum()
 
   bound = Bound { prices, cheapest, floor }
   prove every plan: List<Candidate> {

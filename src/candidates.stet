@@ -45,6 +45,7 @@ pub fn list(roster: [Swimmer], brackets: [Bracket]) -> List<Candidate> {
   var found = List<Candidate>()
   size = u32(roster.size)
   for d in 0..size {
+    // Each loop has covered the quartets that come before its position.
     invariant is_complete_below(found, roster, brackets, 0, 0, 0, d)
 
     for c in 0..d {

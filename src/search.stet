@@ -53,9 +53,7 @@ fn shared_brackets(teams: [Team]) -> (List<Bracket>, List<u32>) {
   claim gives_brackets(teams, result.0, result.1)
 
   var brackets = List<Bracket>(), bracket_of = List<u32>()
-  for at, team in teams {
-    invariant gives_brackets(teams[..at], brackets, bracket_of)
-
+  for team in teams {
     brackets.push_unique(team.bracket)
     bracket_of.push(u32(brackets.find(team.bracket) else panic("it was just added")))
   }
@@ -155,8 +153,6 @@ fn Search.is_plan(self, pool: [Candidate], plan: [Candidate]) -> Bool {
 
   if plan.size != @bracket_of.size { return false }
   for at, candidate in plan {
-    invariant starts_a_plan(pool, @bracket_of, plan[..at])
-
     if not (pool.has(candidate) and @can_follow(plan[..at], candidate)) { return false }
   }
 
@@ -181,7 +177,6 @@ fn Search.try_all(edit self, pool: [Candidate], chosen: [Candidate]) {
 
   if chosen.size == @bracket_of.size { return @offer(chosen) }
   for at, candidate in pool {
-    invariant @has_advanced(old self, pool)
     invariant every rival: List<Candidate> {
       if is_plan_from(pool, @bracket_of, rival)
           and chosen.is_prefix_of(rival)

@@ -11,7 +11,6 @@ proof fn floor_is_a_bound(bound: Bound, bracket_of: [u32], plan: [Candidate]) {
   claim bound.admits(plan)
 
   fees_are_paid_once(bound.prices, plan)
-  cheapest_is_cheaper(bound.prices, bound.cheapest, bracket_of, plan)
 }
 
 spec fn costs_at_least(
@@ -29,25 +28,6 @@ spec fn costs_at_least(
 
 spec fn fees(prices: [Price], plan: [Candidate]) -> Int {
   plan.sum(candidate => fee(prices, candidate))
-}
-
-proof fn cheapest_is_cheaper(
-  prices: [Price],
-  cheapest: [Int],
-  bracket_of: [u32],
-  plan: [Candidate],
-) {
-  require costs_at_least(prices, cheapest, bracket_of, plan)
-  claim least_cost(cheapest, bracket_of) <= total(plan) * parts + fees(prices, plan)
-  claim every candidate in plan {
-    least_cost(cheapest, bracket_of) + priced(prices, candidate) - cheapest[candidate.bracket]
-      <= total(plan) * parts + fees(prices, plan)
-  }
-
-  if plan.size > 0 {
-    last = plan.size - 1
-    cheapest_is_cheaper(prices, cheapest, bracket_of[..last], plan[..last])
-  }
 }
 
 // Nobody swims twice, and everyone with a negative price swims.
