@@ -1,5 +1,6 @@
 // These tests run the real main on a simulated machine.
 import server/scenarios { CommandResult, run_command, start_command }
+import ./model
 
 const club = """
   name,age,back,breast,fly,free
@@ -60,6 +61,34 @@ test "says when the teams can't all be filled, and why" with scenarios {
 
   with_files(club, teams, () => {
     expect run_command("roster teams") == not_filled_because(reason)
+  })
+}
+
+test "from the files to the printed total, it agrees with the model" (seed: u64) with scenarios {
+  set_time_limit(120s)
+  (roster, teams) = model.random_club(seed, 9, 2)
+  var roster_sheet = "name,age,back,breast,fly,free", teams_sheet = ""
+  for at, swimmer in roster {
+    roster_sheet.add("\ns{at},{swimmer.age}")
+    for time in swimmer.times {
+      roster_sheet.add(if time is some(t) { ",{t / 100}.{(t % 100).zero_pad(2)}" } else { "," })
+    }
+  }
+
+  for at, team in teams {
+    teams_sheet.add("t{at},{max(team.bracket.lowest, 0)},{team.bracket.highest}\n")
+  }
+
+  with_files(roster_sheet, teams_sheet, () => {
+    result = run_command("roster teams")
+    if model.lowest_total(roster, teams) is some(total) {
+      minutes = if total < 6000 { "" } else { "{total / 6000}:" }
+      seconds = (total % 6000 / 100).zero_pad(if total < 6000 { 1 } else { 2 })
+      expect result.exit_code == 0
+      expect result.stdout.ends_with("Total time: {minutes}{seconds}.{(total % 100).zero_pad(2)}\n")
+    } else {
+      expect result.exit_code == 1 and result.stdout.starts_with("The teams can't all be filled")
+    }
   })
 }
 
