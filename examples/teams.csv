@@ -1,0 +1,3 @@
+team,lowest,highest
+A,120,159
+B,240,279
