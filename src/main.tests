@@ -1,6 +1,8 @@
 // These tests run the real main on a simulated machine.
 import server/scenarios { CommandResult, run_command, start_command }
+import ./coach
 import ./model
+import ./relay { Swimmer, Team }
 
 const club = """
   name,age,back,breast,fly,free
@@ -64,32 +66,29 @@ test "says when the teams can't all be filled, and why" with scenarios {
   })
 }
 
-test "from the files to the printed total, it agrees with the model" (seed: u64) with scenarios {
-  set_time_limit(120s)
-  (roster, teams) = model.random_club(seed, 9, 2)
-  var roster_sheet = "name,age,back,breast,fly,free", teams_sheet = ""
-  for at, swimmer in roster {
-    roster_sheet.add("\ns{at},{swimmer.age}")
-    for time in swimmer.times {
-      roster_sheet.add(if time is some(t) { ",{t / 100}.{(t % 100).zero_pad(2)}" } else { "," })
-    }
-  }
-
-  for at, team in teams {
-    teams_sheet.add("t{at},{max(team.bracket.lowest, 0)},{team.bracket.highest}\n")
-  }
-
-  with_files(roster_sheet, teams_sheet, () => {
+// Runs the command on a club's files, and checks all that it prints.
+fn check_command(seed: u64, roster: [Swimmer], teams: [Team]) {
+  with_files(coach.roster_sheet(seed, roster), coach.team_rows(teams), () => {
     result = run_command("roster teams")
     if model.lowest_total(roster, teams) is some(total) {
-      minutes = if total < 6000 { "" } else { "{total / 6000}:" }
-      seconds = (total % 6000 / 100).zero_pad(if total < 6000 { 1 } else { 2 })
-      expect result.exit_code == 0
-      expect result.stdout.ends_with("Total time: {minutes}{seconds}.{(total % 100).zero_pad(2)}\n")
+      expect result.exit_code == 0 and result.stderr == "" and result.stdout.ends_with("\n")
+      expect coach.checked_total(roster, teams, result.stdout) == total
     } else {
       expect result.exit_code == 1 and result.stdout.starts_with("The teams can't all be filled")
     }
   })
+}
+
+test "from the files to each printed line, it agrees with the model" (seed: u64) with scenarios {
+  set_time_limit(120s)
+  (roster, teams) = model.random_club(seed, 9, 2)
+  check_command(seed, roster, teams)
+}
+
+test "prints times on both sides of a minute, an hour and the longest" with scenarios {
+  time = each(1, 1500, 5999, 6000, 6105, 359_999, 360_000, 599_999)
+  roster = List.filled_by(8, at => Swimmer { name: "s{at}", age: 20 + at, times: [time; 4] })
+  check_command(u64(time), roster, [model.team(0, 600, "A"), model.team(102, 102, "B")])
 }
 
 test "names a stroke that too few can swim" with scenarios {

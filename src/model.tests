@@ -47,10 +47,12 @@ pub fn checked_total(roster: [Swimmer], teams: [Team], plan: [Lineup]) -> Int {
   total
 }
 
-pub fn swimmer(age: Age, times: [Time?; 4]) -> Swimmer { Swimmer { name: "", age, times } }
+pub fn swimmer(age: Age, times: [Time?; 4], name: Str = "") -> Swimmer {
+  Swimmer { name, age, times }
+}
 
-pub fn team(lowest: Int, highest: Int) -> Team {
-  Team { name: "", bracket: Bracket { lowest, highest } }
+pub fn team(lowest: Int, highest: Int, name: Str = "") -> Team {
+  Team { name, bracket: Bracket { lowest, highest } }
 }
 
 // The seed also decides how often times tie or are missing, and how narrow the brackets are.
@@ -62,22 +64,23 @@ pub fn random_club(seed: u64, size: Size, team_count: Size) -> (List<Swimmer>, L
   missing_in_ten = rng.below(6)
 
   var roster = List<Swimmer>(), teams = List<Team>()
-  for _ in 0..size {
+  for at in 0..size {
     var times: [Time?; 4] = [none; 4]
     for edit time in times {
       if rng.below(10) >= missing_in_ten { time = 1 + rng.below(time_spread) }
     }
 
-    roster.push(swimmer(20 + rng.below(age_spread), times))
+    roster.push(swimmer(20 + rng.below(age_spread), times, "s{at}"))
   }
 
   // A bracket is near the age sum of some four swimmers, so that it can often be filled.
   for quartet in roster.chunks(4).list().first_items(team_count) {
     lowest = quartet.sum(each => each.age) - rng.below(width)
+    name = "t{teams.size}"
     if teams.last() is some(last) and rng.below(4) == 0 {
-      teams.push(copy last)
+      teams.push(Team { name, bracket: last.bracket })
     } else {
-      teams.push(team(lowest, lowest + width - 1))
+      teams.push(team(max(lowest, 0), lowest + width - 1, name))
     }
   }
 

@@ -1,0 +1,80 @@
+// What the coach does by hand: types up her files, and checks the printout against them. Like the
+// model, it calls none of the program's code.
+import arrays
+import random
+import ./model
+import ./relay { Lineup, Swimmer, Team }
+
+const strokes: List<Text> = ["Backstroke", "Breaststroke", "Butterfly", "Freestyle"]
+
+// The seed decides the order of the columns, and how each time is written.
+pub fn roster_sheet(seed: u64, roster: [Swimmer]) -> Text {
+  var rng = random.new(seed), order: List<Int> = [0, 1, 2, 3, 4, 5]
+  rng.shuffle(edit order)
+
+  var rows: List<List<Text>> = [["name", "age", "back", "breast", "fly", "free"]]
+  for swimmer in roster {
+    var cells: List<Text> = [swimmer.name, "{swimmer.age}"]
+    for time in swimmer.times { cells.push(typed(time, rng.below(3))) }
+    rows.push(cells)
+  }
+
+  rows.map(cells => order.map(at => copy cells[at]).join(",")).join("\n")
+}
+
+fn typed(entry: Int?, style: Int) -> Text {
+  time = entry else return ["", "-", "NT"][style]
+  match style {
+    0 => "{time / 100}.{(time % 100).zero_pad(2)}"
+    1 if time % 10 == 0 => "{time / 100}.{time % 100 / 10}"
+    else => written(time)
+  }
+}
+
+// These go under the header.
+pub fn team_rows(teams: [Team]) -> Text {
+  teams.map(team => "{team.name},{team.bracket.lowest},{team.bracket.highest}").join("\n")
+}
+
+// Returns the total time, and fails the test if the printed plan breaks a rule or any word on the
+// page is wrong. Plans may tie, so the printout only gets to choose who swims where.
+pub fn checked_total(roster: [Swimmer], teams: [Team], printout: Str) -> Int {
+  lines = printout.lines().map(line => line.words().list().join(" "))
+  plan = List.filled_by(teams.size, at => named_lineup(roster, lines[7 * at + 1..]))
+  total = model.checked_total(roster, teams, plan)
+
+  var expected = List<Text>()
+  for at, team in teams { expected.append(entry_card(roster, team, plan[at])) }
+  expect lines == expected + ["Total time: {written(total)}"]
+  total
+}
+
+fn named_lineup(roster: [Swimmer], lines: [Text]) -> Lineup {
+  arrays.map([0, 1, 2, 3], stroke => {
+    name = lines[stroke].words().get(1) else panic("a stroke has no swimmer")
+    u32(roster.find_where(swimmer => swimmer.name == name) else panic("{name} isn't in the club"))
+  })
+}
+
+fn entry_card(roster: [Swimmer], team: Team, lineup: Lineup) -> List<Text> {
+  var lines: List<Text> = [heading(team)], ages = 0, total = 0
+  for stroke, at in lineup {
+    swimmer = roster[at]
+    time = swimmer.times[stroke] else panic("the model has checked the plan")
+    lines.push("{strokes[stroke]} {swimmer.name} {swimmer.age} {written(time)}")
+    ages += swimmer.age
+    total += time
+  }
+
+  lines + ["Together {ages} {written(total)}", ""]
+}
+
+fn heading(team: Team) -> Text {
+  "{team.name} (age sum {team.bracket.lowest} to {team.bracket.highest})"
+}
+
+fn written(time: Int) -> Text {
+  fraction = (time % 100).zero_pad(2)
+  if time < 6000 { return "{time / 100}.{fraction}" }
+  "{time / 6000}:{(time % 6000 / 100).zero_pad(2)}.{fraction}"
+}
