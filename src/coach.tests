@@ -69,6 +69,27 @@ fn entry_card(roster: [Swimmer], team: Team, lineup: Lineup) -> List<Text> {
   lines + ["Together {ages} {written(total)}", ""]
 }
 
+// Why teams that can't all be filled can't be: the first of the simple reasons that's true.
+pub fn reason(roster: [Swimmer], teams: [Team]) -> Text {
+  seats = strokes.size * teams.size
+  if seats > roster.size {
+    return "it takes {seats} swimmers, and the roster has {roster.size}"
+  }
+
+  for stroke, title in strokes {
+    able = roster.filter_map(swimmer => swimmer.times[stroke]).size
+    if able >= teams.size { continue }
+    needed = if teams.size == 1 { "1 swimmer" } else { "{teams.size} swimmers" }
+    return "it takes {needed} with a {title.lower_ascii()} time, and the roster has {able}"
+  }
+
+  if teams.first_where(team => model.lowest_total(roster, [copy team]) is none) is some(team) {
+    return "no four swimmers can cover the strokes for {heading(team)}"
+  }
+
+  "each could be on its own, but not all at once"
+}
+
 fn heading(team: Team) -> Text {
   "{team.name} (age sum {team.bracket.lowest} to {team.bracket.highest})"
 }

@@ -74,7 +74,7 @@ fn check_command(seed: u64, roster: [Swimmer], teams: [Team]) {
       expect result.exit_code == 0 and result.stderr == "" and result.stdout.ends_with("\n")
       expect coach.checked_total(roster, teams, result.stdout) == total
     } else {
-      expect result.exit_code == 1 and result.stdout.starts_with("The teams can't all be filled")
+      expect result == not_filled_because(coach.reason(roster, teams))
     }
   })
 }

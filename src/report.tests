@@ -1,0 +1,44 @@
+import ./coach
+import ./model { lowest_total, random_club, swimmer, team }
+
+// A club of 30-year-olds, of whom only `able` have a time for the stroke.
+fn club_short_of(stroke: Stroke, size: Size, able: Int) -> List<Swimmer> {
+  List.filled_by(size, at => {
+    var member = swimmer(30, [1, 1, 1, 1])
+    if at >= able { member.times[Int(stroke)] = none }
+    member
+  })
+}
+
+test "a stroke is blamed if it's one swimmer short, and not if it has just enough" {
+  stroke = each(Stroke.all)
+  teams = [team(0, 600, "A"), team(121, 159, "B")]
+  expect reason(club_short_of(stroke, 8, 1), teams)
+    == "it takes 2 swimmers with a {stroke.title.lower_ascii()} time, and the roster has 1"
+  expect reason(club_short_of(stroke, 8, 2), teams)
+    == "no four swimmers can cover the strokes for B (age sum 121 to 159)"
+}
+
+test "the roster is blamed if it's one swimmer short, and not if it has just enough" {
+  teams = [team(0, 119, "A"), team(0, 600, "B")]
+  expect reason(club_short_of(:fly, 7, 7), teams) == "it takes 8 swimmers, and the roster has 7"
+  expect reason(club_short_of(:fly, 8, 8), teams)
+    == "no four swimmers can cover the strokes for A (age sum 0 to 119)"
+}
+
+test "gives the model's reason, on clubs that need every kind" {
+  set_time_limit(120s)
+  var kinds = Set<Text>()
+  for seed in 0..400 {
+    (club, teams) = random_club(u64(seed), 8, 2)
+
+    // Every tenth club has lost a member.
+    roster = club.first_items(if seed % 10 == 0 { 7 } else { 8 })
+    if lowest_total(roster, teams) is not none { continue }
+    expected = coach.reason(roster, teams)
+    expect no_plan(roster, teams) == "The teams can't all be filled: {expected}.\n"
+    _ = kinds.add(expected.first_bytes(10))
+  }
+
+  expect kinds.keys().sorted() == ["each could", "it takes 2", "it takes 8", "no four sw"]
+}
