@@ -1,6 +1,8 @@
 // Swimmers, teams and the rules of a medley relay.
 import ./clock { Time }
 
+part proofs/relay
+
 // The strokes, in the order in which they're swum. An array of four has an item for each.
 pub table Stroke | title: Str {
   back           | "Backstroke"
@@ -53,6 +55,10 @@ pub spec fn keeps_the_rules(roster: [Swimmer], teams: [Team], plan: [Lineup]) ->
 
 pub spec fn total_time(roster: [Swimmer], plan: [Lineup]) -> Int {
   plan.sum(lineup => hundredths(roster, lineup))
+}
+
+pub spec fn with_a_time(roster: [Swimmer], stroke: Stroke) -> Int {
+  roster.count(swimmer => swimmer.times[Int(stroke)] is not none)
 }
 
 // Four different swimmers of the roster, each with a time for the stroke that they're given.

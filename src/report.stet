@@ -1,8 +1,8 @@
 // Words the answer for the coach.
 import printf
 import unicode
-import ./candidates
 import ./clock
+import ./obstacle
 import ./relay { Lineup, Stroke, Swimmer, Team, age_sum, lineup_time }
 
 pub fn lineups(roster: [Swimmer], teams: [Team], plan: [Lineup]) -> Text {
@@ -31,25 +31,15 @@ pub fn no_plan(roster: [Swimmer], teams: [Team]) -> Text {
 }
 
 fn reason(roster: [Swimmer], teams: [Team]) -> Text {
-  if roster.size < 4 * teams.size {
-    return "it takes {4 * teams.size} swimmers, and the roster has {roster.size}"
-  }
-
-  for stroke in Stroke.all {
-    able = roster.count(swimmer => swimmer.times[Int(stroke)] is not none)
-    if able < teams.size {
-      needed = teams.size.with_noun("swimmer", "swimmers")
-      return "it takes {needed} with a {stroke.title.lower_ascii()} time, and the roster has {able}"
+  match obstacle.find(roster, teams) {
+    :few_swimmers(needed, listed) => "it takes {needed} swimmers, and the roster has {listed}"
+    :few_for_stroke(stroke, needed, able) => {
+      swimmers = needed.with_noun("swimmer", "swimmers")
+      "it takes {swimmers} with a {stroke.title.lower_ascii()} time, and the roster has {able}"
     }
+    :no_lineup(team) => "no four swimmers can cover the strokes for {heading(teams[team])}"
+    :only_together => "each could be on its own, but not all at once"
   }
-
-  for team in teams {
-    if candidates.list(roster, [team.bracket]).is_empty() {
-      return "no four swimmers can cover the strokes for {heading(team)}"
-    }
-  }
-
-  "each could be on its own, but not all at once"
 }
 
 fn heading(team: Team) -> Text {

@@ -21,7 +21,7 @@ pub fn best_plan(roster: [Swimmer], teams: [Team]) -> List<Lineup>? {
 
   if roster.size < 4 * teams.size {
     prove every rival: List<Lineup> { not keeps_the_rules(roster, teams, rival) } by {
-      four_for_each_team(roster, teams, rival)
+      relay.four_for_each_team(roster, teams, rival)
     }
 
     return none

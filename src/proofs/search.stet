@@ -6,18 +6,6 @@ spec fn gives_brackets(teams: [Team], brackets: [Bracket], bracket_of: [u32]) ->
   }
 }
 
-proof fn four_for_each_team(roster: [Swimmer], teams: [Team], plan: [Lineup]) {
-  claim if keeps_the_rules(roster, teams, plan) { 4 * teams.size <= roster.size }
-
-  if keeps_the_rules(roster, teams, plan) {
-    pigeonhole_in_range(range_list(0, 4 * plan.size), seat => seated(plan, seat), 0, roster.size)
-  }
-}
-
-spec fn seated(plan: [Lineup], seat: Int) -> Int {
-  if 0 <= seat < 4 * plan.size { plan[seat / 4][seat % 4] } else { 0 }
-}
-
 // A plan that's made of candidates keeps the rules, and takes the time that they say.
 proof fn is_a_real_plan(
   roster: [Swimmer],

@@ -1,0 +1,61 @@
+// Works out why the teams can't all be filled.
+import ./candidates
+import ./relay { Lineup, Stroke, Swimmer, Team, is_legal, keeps_the_rules, with_a_time }
+
+// `no_lineup` holds a position in the list of teams.
+pub type Obstacle =
+  | few_swimmers(needed: Int, listed: Int)
+  | few_for_stroke(stroke: Stroke, needed: Int, able: Int)
+  | no_lineup(team: Int)
+  | only_together
+
+// What the coach is told of each obstacle.
+pub spec fn Obstacle.is_true(self, roster: [Swimmer], teams: [Team]) -> Bool {
+  match self {
+    :few_swimmers(needed, listed) =>
+      needed == 4 * teams.size and listed == roster.size and listed < needed
+    :few_for_stroke(stroke, needed, able) =>
+      needed == teams.size and able == with_a_time(roster, stroke) and able < needed
+    :no_lineup(team) => 0 <= team < teams.size and not has_a_lineup(roster, teams[team])
+    :only_together => every team in teams { has_a_lineup(roster, team) }
+  }
+}
+
+pub spec fn has_a_lineup(roster: [Swimmer], team: Team) -> Bool {
+  any lineup: Lineup { is_legal(roster, team.bracket, lineup) }
+}
+
+// Returns the simplest obstacle. It doesn't search, so it returns `only_together` even if there's
+// a plan.
+pub fn find(roster: [Swimmer], teams: [Team]) -> Obstacle {
+  claim result.is_true(roster, teams)
+
+  // The coach is never sent to mend something that wasn't in the way.
+  claim every plan: List<Lineup> {
+    if keeps_the_rules(roster, teams, plan) { result is :only_together }
+  } by {
+    relay.four_for_each_team(roster, teams, plan)
+    if result is :few_for_stroke(stroke, _, _) {
+      relay.one_for_each_team(roster, teams, plan, stroke)
+    }
+  }
+
+  if roster.size < 4 * teams.size { return :few_swimmers(4 * teams.size, roster.size) }
+
+  for stroke in Stroke.all {
+    able = roster.count(swimmer => swimmer.times[Int(stroke)] is not none)
+    if able < teams.size { return :few_for_stroke(stroke, teams.size, able) }
+  }
+
+  for at, team in teams {
+    if not can_fill(roster, team) { return :no_lineup(at) }
+  }
+
+  :only_together
+}
+
+fn can_fill(roster: [Swimmer], team: Team) -> Bool {
+  claim result == has_a_lineup(roster, team)
+
+  not candidates.list(roster, [team.bracket]).is_empty()
+}
