@@ -3,8 +3,36 @@
 // One swimmer's time for one stroke, from 0.01 to 99:59.99.
 pub type Time = Int where 1 <= it < 100 * 60 * 100
 
+// The hundredths that a written time stands for, or none if it isn't written as one.
+pub spec fn meaning(text: [u8]) -> Int? {
+  (whole, fraction) = text.cut('.')
+  (first, second) = whole.cut(':')
+  if not is_number(first) { return none }
+
+  var total = 100 * value_of_digits(first, 10)
+  if second is some(seconds) {
+    if not (is_number(seconds) and seconds.size == 2 and value_of_digits(seconds, 10) < 60) {
+      return none
+    }
+
+    total = 60 * total + 100 * value_of_digits(seconds, 10)
+  }
+
+  decimals = fraction else return total
+  if not (is_number(decimals) and decimals.size <= 2) { return none }
+  total + value_of_digits(decimals, 10) * (if decimals.size == 1 { 10 } else { 1 })
+}
+
+spec fn is_number(text: [u8]) -> Bool {
+  text.size > 0 and every c in text { '0' <= c <= '9' }
+}
+
 // Reads a time such as 31, 31.2, 75.25 or 1:15.25. A third decimal is refused, not rounded.
 pub fn parse(text: Str) -> Time? {
+  claim if result is some(time) { meaning(text) == time }
+  claim if meaning(text) is some(time) and 1 <= time <= 599_999 { result is not none }
+  claim never panics
+
   (whole, fraction) = text.cut('.')
   seconds = try parse_seconds(whole)
   hundredths = if fraction is some(digits) { try parse_fraction(digits) } else { 0 }
@@ -32,6 +60,7 @@ fn parse_fraction(digits: Str) -> Int? {
 // Writes a time or a total, as 31.20 or 1:15.25.
 pub fn format(hundredths: Int) -> Text {
   require hundredths >= 0
+  claim meaning(result) == hundredths
 
   minutes = hundredths / 6000
   seconds = hundredths / 100 % 60
