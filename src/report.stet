@@ -3,26 +3,65 @@ import printf
 import unicode
 import ./clock
 import ./obstacle
-import ./relay { Lineup, Stroke, Swimmer, Team, age_sum, lineup_time }
+import ./relay {
+  Lineup, Stroke, Swimmer, Team, age_sum, lineup_time, can_swim, hundredths, keeps_the_rules, leg,
+  total_time, years,
+}
 
 pub fn lineups(roster: [Swimmer], teams: [Team], plan: [Lineup]) -> Text {
+  proved require keeps_the_rules(roster, teams, plan)
+  claim result
+    == range_list(0, teams.size).flat_map(at => card(roster, teams[at], plan[at]).bytes)
+      + "Total time: {clock.format(total_time(roster, plan))}\n"
+
   var text = "", total = 0
   for at, team in teams {
-    lineup = plan[at]
-    var rows = List<List<Text>>()
-    for stroke in Stroke.all {
-      swimmer = roster[lineup[Int(stroke)]]
-      time = swimmer.times[Int(stroke)] else panic("a plan gives nobody a stroke without a time")
-      rows.push(["  {stroke.title}", swimmer.name, "{swimmer.age}", clock.format(time)])
-    }
+    invariant total == total_time(roster, plan[..at])
+    invariant text
+      == range_list(0, at).flat_map(each => card(roster, teams[each], plan[each]).bytes)
 
-    time = lineup_time(roster, lineup) else panic("a plan gives nobody a stroke without a time")
-    rows.push(["  Together", "", "{age_sum(roster, lineup)}", clock.format(time)])
-    text.add("{heading(team)}\n{unicode.format_table(rows, [:left, :left, :right, :right])}\n")
-    total += time
+    text.add(card(roster, team, plan[at]))
+    total += time_of(roster, plan[at])
   }
 
   text + "Total time: {clock.format(total)}\n"
+}
+
+fn card(roster: [Swimmer], team: Team, lineup: Lineup) -> Text {
+  "{heading(team)}\n{unicode.format_table(rows(roster, lineup), [:left, :left, :right, :right])}\n"
+}
+
+// The cells of one team's table: a row for each stroke, and then their sums.
+fn rows(roster: [Swimmer], lineup: Lineup) -> List<List<Text>> {
+  claim result.size == 5
+  claim every at, stroke in Stroke.all {
+    swimmer = roster[lineup[at]]
+    shows(result[at], stroke.title, swimmer.name, swimmer.age, leg(roster, lineup[at], at))
+  }
+
+  claim shows(result[4], "Together", "", years(roster, lineup), hundredths(roster, lineup))
+
+  var found = List<List<Text>>()
+  for stroke in Stroke.all {
+    swimmer = roster[lineup[Int(stroke)]]
+    time = swimmer.times[Int(stroke)] else panic("a plan gives nobody a stroke without a time")
+    found.push(["  {stroke.title}", swimmer.name, "{swimmer.age}", clock.format(time)])
+  }
+
+  found.push(["  Together", "", "{age_sum(roster, lineup)}", clock.format(time_of(roster, lineup))])
+  found
+}
+
+spec fn shows(row: [Text], title: Str, name: Str, age: Int, time: Int) -> Bool {
+  row.size == 4
+    and row[0] == "  {title}"
+    and row[1] == name
+    and row[2] == signed_decimal(age)
+    and clock.meaning(row[3]) == time
+}
+
+fn time_of(roster: [Swimmer], lineup: Lineup) -> Int {
+  lineup_time(roster, lineup) else panic("a plan gives nobody a stroke without a time")
 }
 
 // Says that there's no plan, and why, if the reason is a simple one.
