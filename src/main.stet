@@ -2,6 +2,7 @@
 import cli
 import io
 import system
+import ./relay { Swimmer, Team, can_be_filled, is_best }
 import ./report
 import ./search
 import ./sheets
@@ -30,8 +31,22 @@ fn read<T: Owned>(file: cli.File, parse: fn(Str) -> T fails sheets.Mistake) -> T
 }
 
 fn run(options: Options) -> u8 {
-  roster = read(options.roster, sheets.read_roster)
-  teams = read(options.teams, sheets.read_teams)
+  answer(read(options.roster, sheets.read_roster), read(options.teams, sheets.read_teams))
+}
+
+fn answer(roster: [Swimmer], teams: [Team]) -> u8 {
+  claim if succeeds {
+    result == if can_be_filled(roster, teams) { 0 } else { 1 }
+  }
+
+  claim if succeeds and result == 0 {
+    any search.best_plan(_, _) returned some(plan) {
+      is_best(roster, teams, plan) and io.printed() == report.lineups(roster, teams, plan).bytes
+    }
+  }
+
+  claim if succeeds and result == 1 { io.printed() == report.no_plan(roster, teams).bytes }
+
   plan = search.best_plan(roster, teams) else {
     io.write_stdout(report.no_plan(roster, teams))
     return not_filled

@@ -53,6 +53,18 @@ pub spec fn keeps_the_rules(roster: [Swimmer], teams: [Team], plan: [Lineup]) ->
     }
 }
 
+pub spec fn can_be_filled(roster: [Swimmer], teams: [Team]) -> Bool {
+  any plan: List<Lineup> { keeps_the_rules(roster, teams, plan) }
+}
+
+pub spec fn is_best(roster: [Swimmer], teams: [Team], plan: [Lineup]) -> Bool {
+  keeps_the_rules(roster, teams, plan) and every rival: List<Lineup> {
+    if keeps_the_rules(roster, teams, rival) {
+      total_time(roster, plan) <= total_time(roster, rival)
+    }
+  }
+}
+
 pub spec fn total_time(roster: [Swimmer], plan: [Lineup]) -> Int {
   plan.sum(lineup => hundredths(roster, lineup))
 }

@@ -4,8 +4,8 @@ import unicode
 import ./clock
 import ./obstacle
 import ./relay {
-  Lineup, Stroke, Swimmer, Team, age_sum, lineup_time, can_swim, hundredths, keeps_the_rules, leg,
-  total_time, years,
+  Lineup, Stroke, Swimmer, Team, age_sum, lineup_time, can_be_filled, hundredths, keeps_the_rules,
+  leg, total_time, years,
 }
 
 pub fn lineups(roster: [Swimmer], teams: [Team], plan: [Lineup]) -> Text {
@@ -66,6 +66,8 @@ fn time_of(roster: [Swimmer], lineup: Lineup) -> Int {
 
 // Says that there's no plan, and why, if the reason is a simple one.
 pub fn no_plan(roster: [Swimmer], teams: [Team]) -> Text {
+  proved require not can_be_filled(roster, teams)
+
   "The teams can't all be filled: {reason(roster, teams)}.\n"
 }
 
