@@ -1,5 +1,6 @@
 // Reads the coach's two CSV files: the roster, and the teams to enter.
 import csv
+import printf
 import unicode
 import ./clock { Time }
 import ./relay { Age, Bracket, Stroke, Swimmer, Team, max_age }
@@ -54,8 +55,8 @@ fn each_row(text: Str, name_column: Str, others: [Str], read: fn(csv.Reader) fai
     while row.next() {
       if row.row.all(each => each.is_blank()) { continue }
       name = cell(row, name_column)
-      if name.is_empty() { fail mistake(row, "the name is missing") }
-      key = unicode.name_key(name)
+      key = name_key(name)
+      if key.is_empty() { fail mistake(row, "the name is missing") }
       if lines.get(key) is some(line) { fail mistake(row, "{name} is already on line {line}") }
       lines[key] = row.line
       read(row)
@@ -63,6 +64,17 @@ fn each_row(text: Str, name_column: Str, others: [Str], read: fn(csv.Reader) fai
   } catch csv.ParseError(e) {
     fail Mistake { line: e.line, message: "{e.kind.message()}" }
   }
+}
+
+// Names have the same key if they differ only in capitals, spacing or characters that can't be
+// seen, which often come along when a name is pasted.
+fn name_key(name: Str) -> Text {
+  var visible = ""
+  for char in name.chars {
+    if not unicode.is_default_ignorable(char) { visible.push_char(char) }
+  }
+
+  unicode.name_key(printf.replace_control_chars(unicode.words(visible).join(" ")))
 }
 
 fn read_age(row: csv.Reader) -> Age {

@@ -32,6 +32,31 @@ test "nobody can be listed twice" {
     == "4: ANN is already on line 2"
 }
 
+test "nobody can be listed twice by a difference that can't be seen" {
+  (first, again) = each(
+    ("Ann", "Ann\u{200e}"),
+    ("Ann", "\u{feff}A\u{200b}n\u{ad}n"),
+    ("Ann", "\u{200b} Ann"),
+    ("Ann Lee", "Ann\u{a0}Lee"),
+    ("Ann Lee", "Ann  Lee"),
+    ("Ann\u{1}", "Ann\u{2}"),
+    ("Zoë", "Zoe\u{308}"),
+  )
+
+  expect roster_mistake("{header}{first},34,1,,,\n{again},34,,1,,\n")
+    == "3: {again} is already on line 2"
+  expect teams_mistake("{first},1,2\n{again},1,2\n") == "3: {again} is already on line 2"
+}
+
+test "names that look different are different swimmers" {
+  other = each("Ann Lee 2", "AnnLee", "Ann Lée", "Ann-Lee")
+  expect read_roster("{header}Ann Lee,34,1,,,\n{other},34,1,,,\n").size == 2
+}
+
+test "a name that can't be seen is missing" {
+  expect roster_mistake("{header}\u{200e} \u{200b},34,1,,,\n") == "2: the name is missing"
+}
+
 test "says which cell of the roster is wrong" {
   expect roster_mistake("{header},34,1,,,\n") == "2: the name is missing"
   expect roster_mistake("{header}Ann,34,,,31.255,\n")
