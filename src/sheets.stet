@@ -8,42 +8,41 @@ import ./relay { Age, Bracket, Stroke, Swimmer, Team, max_age }
 pub data Mistake { line: Int, message: Text }
 
 pub fn read_roster(text: Str) -> List<Swimmer> {
-  var roster = List<Swimmer>()
-  each_row(text, "name", ["age"] + Stroke.all.map(stroke => stroke.name), row => {
-    roster.push(Swimmer {
-      name: cell(row, "name"),
-      age: read_age(row),
-      times: [
-        read_time(row, :back),
-        read_time(row, :breast),
-        read_time(row, :fly),
-        read_time(row, :free),
-      ],
-    })
-  })
+  // A swimmer who was listed twice could be made to swim twice.
+  claim if succeeds {
+    every later, swimmer in result {
+      every earlier in 0..later { name_key(result[earlier].name) != name_key(swimmer.name) }
+    }
+  }
 
-  roster
+  columns = ["age"] + Stroke.all.map(stroke => stroke.name)
+  rows = read_rows(text, "name", columns, row => (read_age(row), read_times(row)))
+  rows.map(((name, (age, times))) => Swimmer { name, age, times })
 }
 
 pub fn read_teams(text: Str) -> List<Team> {
-  var teams = List<Team>()
-  each_row(text, "team", ["lowest", "highest"], row => {
-    lowest = read_age_sum(row, "lowest")
-    highest = read_age_sum(row, "highest")
-    if lowest > highest { fail mistake(row, "lowest is above highest") }
-    teams.push(Team { name: cell(row, "team"), bracket: Bracket { lowest, highest } })
-  })
-
-  if teams.is_empty() {
+  rows = read_rows(text, "team", ["lowest", "highest"], read_bracket)
+  if rows.is_empty() {
     fail Mistake { line: 1, message: "there are no teams under the header" }
   }
 
-  teams
+  rows.map(((name, bracket)) => Team { name, bracket })
 }
 
-// Checks the header, and hands on each row that isn't blank. Every row needs a name of its own,
-// since a swimmer who was listed twice could be made to swim twice.
-fn each_row(text: Str, name_column: Str, others: [Str], read: fn(csv.Reader) fails Mistake) {
+// Checks the header, and returns the name of each row that isn't blank, with what `read` makes of
+// the rest. Every row needs a name of its own.
+fn read_rows<T: Owned>(
+  text: Str,
+  name_column: Str,
+  others: [Str],
+  read: fn(csv.Reader) -> T fails Mistake,
+) -> List<(Text, T)> {
+  claim if succeeds {
+    every later in 0..result.size {
+      every earlier in 0..later { name_key(result[earlier].0) != name_key(result[later].0) }
+    }
+  }
+
   {
     var row = csv.named_reader(text, ',')
     row.rename_columns(heading => unicode.trim(heading).lower_ascii())
@@ -51,16 +50,23 @@ fn each_row(text: Str, name_column: Str, others: [Str], read: fn(csv.Reader) fai
       if not row.names.has(column) { fail mistake(row, "the header has no column \"{column}\"") }
     }
 
-    var lines = Map<Text, Int>()
+    var rows = List<(Text, T)>(), lines = Map<Text, Int>()
     while row.next() {
+      invariant every seen in rows { lines.has(name_key(seen.0)) }
+      invariant every later in 0..rows.size {
+        every earlier in 0..later { name_key(rows[earlier].0) != name_key(rows[later].0) }
+      }
+
       if row.row.all(each => each.is_blank()) { continue }
       name = cell(row, name_column)
       key = name_key(name)
       if key.is_empty() { fail mistake(row, "the name is missing") }
       if lines.get(key) is some(line) { fail mistake(row, "{name} is already on line {line}") }
       lines[key] = row.line
-      read(row)
+      rows.push((name, read(row)))
     }
+
+    rows
   } catch csv.ParseError(e) {
     fail Mistake { line: e.line, message: "{e.kind.message()}" }
   }
@@ -82,8 +88,19 @@ fn read_age(row: csv.Reader) -> Age {
   fail bad_cell(row, "age", "a whole number up to {max_age}")
 }
 
+fn read_bracket(row: csv.Reader) -> Bracket {
+  lowest = read_age_sum(row, "lowest")
+  highest = read_age_sum(row, "highest")
+  if lowest > highest { fail mistake(row, "lowest is above highest") }
+  Bracket { lowest, highest }
+}
+
 fn read_age_sum(row: csv.Reader, column: Str) -> Int {
   cell(row, column).parse_digits(10) else fail bad_cell(row, column, "a whole number")
+}
+
+fn read_times(row: csv.Reader) -> [Time?; 4] {
+  [read_time(row, :back), read_time(row, :breast), read_time(row, :fly), read_time(row, :free)]
 }
 
 // NT is how entry sheets say "no time".
