@@ -91,6 +91,38 @@ test "prints times on both sides of a minute, an hour and the longest" with scen
   check_command(u64(time), roster, [model.team(0, 600, "A"), model.team(102, 102, "B")])
 }
 
+test "an empty roster isn't a mistake" with scenarios {
+  with_files("name,age,back,breast,fly,free\n", "A,0,600", () => {
+    expect run_command("roster teams")
+      == not_filled_because("it takes 4 swimmers, and the roster has 0")
+  })
+}
+
+test "prints names in full, as they were typed" with scenarios {
+  roster = """
+    name,age,back,breast,fly,free
+    "Lee, Bo",28,31,,,
+    Zoë van der Berg-Whitfield,100,,2:01.5,,
+    李娜,33,,,30.25,
+    o'NEIL,41,,,,29.99
+    """
+
+  expected = """
+    Old Hands (age sum 200 to 239)
+      Backstroke    Lee, Bo                      28    31.00
+      Breaststroke  Zoë van der Berg-Whitfield  100  2:01.50
+      Butterfly     李娜                         33    30.25
+      Freestyle     o'NEIL                       41    29.99
+      Together                                  202  3:32.74
+
+    Total time: 3:32.74
+    """
+
+  with_files(roster, "Old Hands,200,239", () => {
+    expect run_command("roster teams") == CommandResult { stdout: "{expected}\n" }
+  })
+}
+
 test "names a stroke that too few can swim" with scenarios {
   roster = "name,age,back,breast,fly,free\na,30,1,1,,1\nb,30,1,1,,1\nc,30,1,1,,1\nd,30,1,1,,1"
   with_files(roster, "A,0,600", () => {
@@ -116,7 +148,7 @@ test "a name can't send codes to the terminal" with scenarios {
 }
 
 test "output that nobody reads is reported as lost" with scenarios {
-  with_files(club, "A,0,600", () => {
+  with_files(club, each("A,0,600", "Unfilled,0,0"), () => {
     process = start_command("roster teams")
     process.close_output()
     expect process.wait_for_exit(1m) == 3

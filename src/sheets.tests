@@ -27,6 +27,24 @@ test "a misspelled stroke isn't taken for one that nobody swims" {
   expect roster_mistake("") == `1: the header has no column "name"`
 }
 
+test "every column has to be in the header" {
+  column = each("name", "age", "back", "breast", "fly", "free")
+  expect roster_mistake(header.replace(column, "other"))
+    == "1: the header has no column \"{column}\""
+}
+
+test "the limits of an age and a time are themselves allowed" {
+  expect read_roster("{header}Ann,0,0.01,,,\nBo,150,,,,99:59.99\n") == [
+    Swimmer { name: "Ann", age: 0, times: [1, none, none, none] },
+    Swimmer { name: "Bo", age: 150, times: [none, none, none, 599_999] },
+  ]
+}
+
+test "a time of 0 isn't read as no time" {
+  expect roster_mistake("{header}Ann,34,0,,,\n")
+    == `2: back should be blank or a time such as 31.25 or 1:05.20, but is "0"`
+}
+
 test "nobody can be listed twice" {
   expect roster_mistake("{header}Ann,34,1,,,\nBo,50,1,,,\n ANN,35,,1,,\n")
     == "4: ANN is already on line 2"
@@ -75,6 +93,13 @@ test "reads teams" {
   expect read_teams("team,lowest,highest\nA,160,199\nB,200,200\n") == [
     Team { name: "A", bracket: Bracket { lowest: 160, highest: 199 } },
     Team { name: "B", bracket: Bracket { lowest: 200, highest: 200 } },
+  ]
+}
+
+test "reads teams with their columns in any order, and keeps the order of the rows" {
+  expect read_teams("Highest,Heat,Team,Lowest\n999,1,Z,320\n199,2,A,0\n") == [
+    Team { name: "Z", bracket: Bracket { lowest: 320, highest: 999 } },
+    Team { name: "A", bracket: Bracket { lowest: 0, highest: 199 } },
   ]
 }
 
