@@ -52,6 +52,7 @@ pub fn list(roster: [Swimmer], brackets: [Bracket]) -> List<Candidate> {
       invariant is_complete_below(found, roster, brackets, 0, 0, c, d)
 
       for b in 0..c {
+        // The prover can find this one, but it's a link in the same chain.
         invariant is_complete_below(found, roster, brackets, 0, b, c, d)
 
         for a in 0..b {

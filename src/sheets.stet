@@ -53,9 +53,6 @@ fn read_rows<T: Owned>(
     var rows = List<(Text, T)>(), lines = Map<Text, Int>()
     while row.next() {
       invariant every seen in rows { lines.has(name_key(seen.0)) }
-      invariant every later in 0..rows.size {
-        every earlier in 0..later { name_key(rows[earlier].0) != name_key(rows[later].0) }
-      }
 
       if row.row.all(each => each.is_blank()) { continue }
       name = cell(row, name_column)

@@ -12,6 +12,7 @@ spec fn seated(plan: [Lineup], seat: Int) -> Int {
   if 0 <= seat < 4 * plan.size { plan[seat / 4][seat % 4] } else { 0 }
 }
 
+// Each team needs a swimmer of its own for each stroke.
 pub proof fn one_for_each_team(roster: [Swimmer], teams: [Team], plan: [Lineup], stroke: Stroke) {
   claim if keeps_the_rules(roster, teams, plan) { teams.size <= with_a_time(roster, stroke) }
 
@@ -19,9 +20,6 @@ pub proof fn one_for_each_team(roster: [Swimmer], teams: [Team], plan: [Lineup],
     able = range_list(0, roster.size).filter(at => roster[at].times[Int(stroke)] is not none)
     prove able.size == with_a_time(roster, stroke)
     chosen = plan.map(lineup => Int(lineup[Int(stroke)]))
-    prove every at in chosen {
-      0 <= at < roster.size and roster[at].times[Int(stroke)] is not none
-    }
 
     prove every at in chosen {
       range_list(0, roster.size)[at] == at and range_list(0, roster.size).has(at)
