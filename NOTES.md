@@ -10,12 +10,15 @@
 4. No other way to fill the teams has a lower total time.
 5. I'm told that the teams can't all be filled when that's true, and only then.
 6. Times are read, added and printed exactly, in hundredths of a second.
+7. Each printed line agrees with my files, so that I can copy it onto an entry card.
+8. The reason that I'm given for unfilled teams is true.
 
 ## Other rules
 - An age is a whole number up to 150, which catches a year of birth. A time is from 0.01 to 99:59.99, so 0 is refused and isn't read as "no time".
 - Two swimmers, or two teams, can't have the same name, even if it differs in capitals, spacing or characters that can't be seen.
-- Every column has to be in the header, even for a stroke that nobody swims. Blank rows are skipped, and short ones are refused.
+- Every column has to be in the header, even for a stroke that nobody swims, and no two may have the same name, even if they're ignored. Blank rows are skipped, and short ones are refused.
 - A file with no teams is a mistake, but an empty roster only means that the teams can't be filled.
 - Men and women aren't told apart, since SPEC.md doesn't.
 - When plans tie, any of them may be printed, but the same files always give the same one.
+- If several reasons explain why the teams can't be filled, the first of these is given: too few swimmers, too few for a stroke, a team that no four swimmers fit.
 - Teams are printed in the order of their file. The message that they can't be filled goes to standard output.

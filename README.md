@@ -44,19 +44,35 @@ A team's four ages have to add up to at least `lowest` and at most `highest`. Fo
 The exit code is 0 if it printed lineups, 1 if the teams can't all be filled, 2 for a mistake in the command or a file, and 3 if the output was lost.
 
 ## How long it takes
-A club of 48 with up to 12 teams usually takes well under a second. It looks at every group of four, so 100 swimmers take about a second and 100 MB, and 200 take 10 seconds and 1.4 GB. It never settles for less than the best, so contrived input can take much longer. The slowest that we found had brackets of one even sum each, and nearly all ages even.
+A club of 48 with up to 12 teams usually takes well under a second. It looks at every group of four, so 100 swimmers take about a second and 100 MB (a few seconds if many plans nearly tie), and 200 take 10 seconds and 1.4 GB. It never settles for less than the best, so contrived input can take much longer. The slowest that we found had brackets of one even sum each, and nearly all ages even.
 
 The search is branch and bound (src/search.stet). Floating-point code suggests where to look (src/relaxation.stet and src/guide.stet), but only exact arithmetic can rule a plan out (src/bound.stet).
 
 ## What's proved
-These hold for every roster and list of teams, whenever the search gives an answer. They're the claims on `best_plan` in src/search.stet, and the rules that they name are in src/relay.stet.
-- Nobody swims twice.
+These hold for every roster and list of teams, as they were read from the files, whenever the command finishes and its output isn't lost. The rules that the claims name are in src/relay.stet.
+
+**The plan** (`best_plan` in src/search.stet, and `answer` in src/main.stet)
+- Nobody swims twice. "Nobody" means no row of the roster.
 - Nobody is given a stroke that they have no time for.
 - Every team has four swimmers, whose ages add up to a sum inside its bracket.
 - No other way to fill the teams has a lower total, counted exactly in hundredths.
-- It finds no plan only when there is none.
+- It prints that plan's report and exits with 0 if the teams can be filled. If they can't, it prints the refusal and exits with 1.
+
+**The report** (src/report.stet)
+- It has a card for each team, in order, and then the plan's exact total.
+- The cells of a team's table hold each swimmer's own name, age and time for that stroke, and the exact sums of those ages and times. Turning those cells into a card, with its heading, is only tested.
+
+**Why the teams can't be filled** (src/obstacle.stet). Putting it into words is only tested.
+- A shortage of swimmers, or of swimmers for a stroke, has the right counts. A team that's blamed has no legal lineup. Any of those rules out every plan.
+- If it says that each team could be filled on its own, each could.
+
+**Times and names** (src/clock.stet and src/sheets.stet)
+- Every time from 0.01 to 99:59.99 that's written as 75, 75.2, 75.25 or 1:15.25 is read as exactly that many hundredths, and nothing else is read as a time. A time or a total that's written out stands for exactly its value.
+- No two rows of a roster have names that count as the same. Which names count as the same is only tested.
 
 ## What's only tested
-- Reading the files, including the times, and refusing a name that's listed twice.
-- Printing the lineups and their totals, and the reason that's given when the teams can't be filled.
-- That the search finishes, promptly and without a crash.
+- Reading the files: that each row and column ends up in the right place, the ages and brackets, and the messages about mistakes.
+- The wording and layout of what's printed, the strokes' titles, and exit codes 2 and 3.
+- That the search finishes, promptly and without a crash. Indexes and overflow that aren't proved safe are checked as it runs, so a slip there would stop it with exit code 101.
+
+On small drawn clubs, the tests run the whole command and check every line that it prints, or its reason for refusing, against a separate model (src/model.tests and src/coach.tests). On clubs of 36 to 100, test/large.sh checks every line against the files, and that the total doesn't depend on the order of the rows. Five of those clubs are built so that their best total is known.

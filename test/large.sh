@@ -1,5 +1,5 @@
 #!/bin/sh
-# Runs the built program, $PROGRAM, on clubs of the real size and larger. Each takes about a second
+# Runs the built program, $PROGRAM, on clubs of the real size and larger. Each takes a few seconds
 # at most, so the time limit only catches a search that has lost its way.
 set -eu
 here=$(dirname "$0")
