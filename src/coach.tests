@@ -1,6 +1,5 @@
 // What the coach does by hand: types up her files, and checks the printout against them. Like the
 // model, it calls none of the program's code.
-import arrays
 import random
 import ./model
 import ./relay { Lineup, Swimmer, Team }
@@ -50,10 +49,14 @@ pub fn checked_total(roster: [Swimmer], teams: [Team], printout: Str) -> Int {
 }
 
 fn named_lineup(roster: [Swimmer], lines: [Text]) -> Lineup {
-  arrays.map([0, 1, 2, 3], stroke => {
+  var lineup: Lineup = [0; 4]
+  for stroke in 0..4 {
     name = lines[stroke].words().get(1) else panic("a stroke has no swimmer")
-    u32(roster.find_where(swimmer => swimmer.name == name) else panic("{name} isn't in the club"))
-  })
+    at = roster.find_where(swimmer => swimmer.name == name) else panic("{name} isn't in the club")
+    lineup[stroke] = u32(at)
+  }
+
+  lineup
 }
 
 fn entry_card(roster: [Swimmer], team: Team, lineup: Lineup) -> List<Text> {
