@@ -4,8 +4,12 @@
 // pays each price at most once, so its time is at least its cost less the sum of all the prices.
 // And its cost is at least what the teams would pay if each took the cheapest lineup in its
 // bracket. That holds for any prices, so bad ones can make the search slow, but never wrong.
+//
+// A quota can have a price too, which is taken off that of each swimmer in its group. If at least
+// five of them swim, then a plan pays less by at least five times that price.
 import ./branch { Branch, are_apart, is_used, total }
 import ./candidates { Candidate }
+import ./quota { Quota, heads, heads_in }
 import ./relay { all_different, swims_in }
 
 part proofs/bound
@@ -15,8 +19,11 @@ pub const parts = 4096
 pub const max_price = 1 << 52
 pub type Price = Int where -max_price <= it <= max_price
 
+// A swimmer's price, less those of her quotas. Four of these and a time fit in an Int.
+type NetPrice = Int where -(1 << 60) <= it <= 1 << 60
+
 // `cheapest` has the cost of each bracket's cheapest lineup, and `floor` is the bound, in parts.
-pub type Bound { prices: List<Price>, cheapest: List<Int>, floor: Int }
+pub type Bound { prices: List<NetPrice>, cheapest: List<Int>, floor: Int }
 
 // The bound is true of this plan, whichever of its candidates is singled out.
 pub spec fn Bound.admits(self, plan: [Candidate]) -> Bool {
@@ -26,16 +33,16 @@ pub spec fn Bound.admits(self, plan: [Candidate]) -> Bool {
   }
 }
 
-pub spec fn priced(prices: [Price], candidate: Candidate) -> Int {
+pub spec fn priced(prices: [NetPrice], candidate: Candidate) -> Int {
   Int(candidate.time) * parts + fee(prices, candidate)
 }
 
-pub spec fn fee(prices: [Price], candidate: Candidate) -> Int {
+pub spec fn fee(prices: [NetPrice], candidate: Candidate) -> Int {
   [a, b, c, d] = candidate.lineup
   price_of(prices, a) + price_of(prices, b) + price_of(prices, c) + price_of(prices, d)
 }
 
-pub spec fn price_of(prices: [Price], swimmer: u32) -> Int {
+pub spec fn price_of(prices: [NetPrice], swimmer: u32) -> Int {
   if swimmer < prices.size { prices[swimmer] } else { 0 }
 }
 
@@ -45,13 +52,7 @@ pub fn Bound.of(branch: Branch, bracket_of: [u32], proposed: [Price]) -> Bound? 
     if branch.holds(bracket_of, plan) { result is some(bound) and bound.admits(plan) }
   }
 
-  require proposed.size == branch.must_swim.size
-
-  // A negative price would only be fair if every plan had to pay it.
-  prices: List<Price> = List.filled_by(proposed.size, at => {
-    if branch.must_swim[at] { proposed[at] } else { max(proposed[at], 0) }
-  })
-
+  (prices, most_paid) = fair_prices(branch, proposed)
   var cheapest = List.filled(bracket_of.size, Int.max_value())
   for at, candidate in branch.pool {
     invariant every seen in branch.pool[..at] {
@@ -62,16 +63,63 @@ pub fn Bound.of(branch: Branch, bracket_of: [u32], proposed: [Price]) -> Bound? 
   }
 
   if bracket_of.any(bracket => cheapest[bracket] == Int.max_value()) { return none }
-  floor = bracket_of.sum(bracket => cheapest[bracket]) - prices.sum()
+  floor = bracket_of.sum(bracket => cheapest[bracket]) - most_paid
 
   bound = Bound { prices, cheapest, floor }
   prove every plan: List<Candidate> {
     if branch.holds(bracket_of, plan) { bound.admits(plan) }
   } by {
-    floor_is_a_bound(bound, bracket_of, plan)
+    floor_is_a_bound(bound, most_paid, bracket_of, plan)
   }
 
   bound
+}
+
+// Returns each swimmer's price, and the most that a plan in the branch pays in all. `proposed` has
+// a price for each swimmer, and then one for each quota.
+fn fair_prices(branch: Branch, proposed: [Price]) -> (List<NetPrice>, Int) {
+  require proposed.size == branch.must_swim.size + branch.quotas.size
+  claim pays_at_most(branch, result.0, result.1)
+
+  // A negative price would only be fair if every plan had to pay it.
+  swimmers = branch.must_swim.size
+  var prices: List<NetPrice> = List.filled_by(swimmers, at => {
+    if branch.must_swim[at] { proposed[at] } else { max(proposed[at], 0) }
+  })
+
+  var most_paid = prices.sum()
+  prove every bracket_of: List<u32> {
+    every plan: List<Candidate> {
+      if branch.holds(bracket_of, plan) { fees(prices, plan) <= most_paid }
+    }
+  } by {
+    fees_are_paid_once(prices, plan)
+  }
+
+  for at, quota in branch.quotas {
+    invariant pays_at_most(branch, prices, most_paid)
+
+    rebate = match quota.sense {
+      :at_least => max(proposed[swimmers + at], 0)
+      :at_most => -max(proposed[swimmers + at], 0)
+    }
+
+    prices = after_rebate(prices, quota.group, rebate)
+    most_paid -= rebate * quota.count
+  }
+
+  (prices, most_paid)
+}
+
+fn after_rebate(prices: [NetPrice], group: [Bool], rebate: Price) -> List<NetPrice> {
+  require group.size == prices.size
+  claim every plan: List<Candidate> {
+    fees(result, plan) == fees(prices, plan) - rebate * heads(group, plan)
+  } by {
+    each_head_saves(prices, result, group, rebate, plan)
+  }
+
+  List.filled_by(prices.size, at => if group[at] { prices[at] - rebate } else { prices[at] })
 }
 
 // No plan in the branch has a lower total than this.
@@ -94,6 +142,7 @@ pub fn Bound.narrow(self, branch: Branch, limit: Int) -> Branch {
   Branch {
     pool: branch.pool.filter(candidate => @might_beat_with(limit, candidate)),
     must_swim: branch.must_swim,
+    quotas: branch.quotas,
   }
 }
 
@@ -101,7 +150,7 @@ fn Bound.might_beat_with(self, limit: Int, candidate: Candidate) -> Bool {
   @floor + (cost(@prices, candidate) - @cheapest[candidate.bracket]) <= (limit - 1) * parts
 }
 
-fn cost(prices: [Price], candidate: Candidate) -> Int {
+fn cost(prices: [NetPrice], candidate: Candidate) -> Int {
   claim result == priced(prices, candidate)
 
   [a, b, c, d] = candidate.lineup

@@ -28,3 +28,27 @@ test "no prices rule out the best plan" (prices: [Price; 9]) {
 }
 
 test "there's no bound if a team has no candidates" { expect bound_at([0; 9], [0, 1]) is none }
+
+// Only the slowest lineup has swimmer 8, so the best total with her is 250. The quota's is the
+// last of the prices.
+fn bound_with_8(prices: [Price], sense: quota.Sense) -> Bound {
+  only_8 = List.filled_by(9, at => at == 8)
+  with_8 = match sense {
+    :at_least => Quota { group: only_8, sense, count: 1 }
+    :at_most => Quota { group: only_8.map(is_8 => not is_8), sense, count: 7 }
+  }
+
+  branch = Branch { pool: copy pool[..], must_swim: List.filled(9, false), quotas: [with_8] }
+  Bound.of(branch, [0, 0], prices) else panic("the teams have candidates")
+}
+
+test "a price on a quota charges for the slow swimmer that it requires" {
+  bound = bound_with_8([0, 0, 0, 0, 0, 0, 0, 0, 0, 50 * parts], each(:at_least, :at_most))
+  expect bound.might_beat(251) and not bound.might_beat(250)
+}
+
+test "no prices rule out the best plan that meets a quota" (prices: [Price; 10]) {
+  bound = bound_with_8(prices, each(:at_least, :at_most))
+  expect bound.might_beat(251)
+  expect bound.might_beat_with(251, pool[0]) and bound.might_beat_with(251, pool[3])
+}

@@ -1,9 +1,10 @@
-// A branch of the search is the plans that are made of some of the candidates, and that use certain
-// swimmers. It's split in two by a question about one swimmer.
+// A branch of the search is the plans that are made of some of the candidates, use certain swimmers
+// and meet some quotas. It's split in two by a question about one swimmer.
 import ./candidates { Candidate }
+import ./quota { Quota }
 import ./relay { all_different, share_a_swimmer, swims_in }
 
-pub data Branch { pool: List<Candidate>, must_swim: List<Bool> }
+pub data Branch { pool: List<Candidate>, must_swim: List<Bool>, quotas: List<Quota> = [] }
 
 // Each team has a candidate of its own bracket from the pool, and no two share a swimmer.
 pub spec fn is_plan_from(pool: [Candidate], bracket_of: [u32], plan: [Candidate]) -> Bool {
@@ -35,6 +36,7 @@ pub spec fn total(plan: [Candidate]) -> Int { plan.sum(candidate => Int(candidat
 pub spec fn Branch.holds(self, bracket_of: [u32], plan: [Candidate]) -> Bool {
   is_plan_from(@pool, bracket_of, plan)
     and (every candidate in plan { all_different(candidate.lineup) })
+    and (every quota in @quotas { quota.is_met(plan) })
     and every swimmer, must in @must_swim {
       if must { is_used(swimmer, plan) }
     }
@@ -76,5 +78,6 @@ pub fn Branch.where_answer_is(self, question: Question, answer: Bool) -> Branch 
 
   var must_swim = copy @must_swim
   if answer { must_swim[question.swimmer] = true }
-  Branch { pool: @pool.filter(candidate => question.allows(answer, candidate)), must_swim }
+  pool = @pool.filter(candidate => question.allows(answer, candidate))
+  Branch { pool, must_swim, quotas: @quotas }
 }

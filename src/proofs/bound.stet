@@ -4,17 +4,15 @@ spec fn least_cost(cheapest: [Int], bracket_of: [u32]) -> Int {
   bracket_of.sum(bracket => cheapest.get(Int(bracket)) else 0)
 }
 
-proof fn floor_is_a_bound(bound: Bound, bracket_of: [u32], plan: [Candidate]) {
-  require bound.floor == least_cost(bound.cheapest, bracket_of) - bound.prices.sum()
+proof fn floor_is_a_bound(bound: Bound, most_paid: Int, bracket_of: [u32], plan: [Candidate]) {
+  require bound.floor == least_cost(bound.cheapest, bracket_of) - most_paid
   require costs_at_least(bound.prices, bound.cheapest, bracket_of, plan)
-  require pays_fairly(bound.prices, plan)
+  require fees(bound.prices, plan) <= most_paid
   claim bound.admits(plan)
-
-  fees_are_paid_once(bound.prices, plan)
 }
 
 spec fn costs_at_least(
-  prices: [Price],
+  prices: [NetPrice],
   cheapest: [Int],
   bracket_of: [u32],
   plan: [Candidate],
@@ -26,12 +24,20 @@ spec fn costs_at_least(
   }
 }
 
-spec fn fees(prices: [Price], plan: [Candidate]) -> Int {
+spec fn fees(prices: [NetPrice], plan: [Candidate]) -> Int {
   plan.sum(candidate => fee(prices, candidate))
 }
 
+spec fn pays_at_most(branch: Branch, prices: [NetPrice], most_paid: Int) -> Bool {
+  every bracket_of: List<u32> {
+    every plan: List<Candidate> {
+      if branch.holds(bracket_of, plan) { fees(prices, plan) <= most_paid }
+    }
+  }
+}
+
 // Nobody swims twice, and everyone with a negative price swims.
-spec fn pays_fairly(prices: [Price], plan: [Candidate]) -> Bool {
+spec fn pays_fairly(prices: [NetPrice], plan: [Candidate]) -> Bool {
   are_apart(plan)
     and (every candidate in plan { all_different(candidate.lineup) })
     and every swimmer, price in prices {
@@ -40,7 +46,7 @@ spec fn pays_fairly(prices: [Price], plan: [Candidate]) -> Bool {
 }
 
 // Once the last lineup has paid, its swimmers' prices can be set to 0 for the others.
-proof fn fees_are_paid_once(prices: [Price], plan: [Candidate]) {
+proof fn fees_are_paid_once(prices: [NetPrice], plan: [Candidate]) {
   require pays_fairly(prices, plan)
   claim fees(prices, plan) <= prices.sum()
   decreases plan.size
@@ -54,8 +60,30 @@ proof fn fees_are_paid_once(prices: [Price], plan: [Candidate]) {
   }
 }
 
-spec fn waived(prices: [Price], swimmer: u32) -> [Price] {
+spec fn waived(prices: [NetPrice], swimmer: u32) -> [NetPrice] {
   claim result.sum() == prices.sum() - price_of(prices, swimmer)
 
   if swimmer < prices.size { prices.with_item_at(Int(swimmer), 0) } else { prices }
+}
+
+proof fn each_head_saves(
+  before: [NetPrice],
+  after: [NetPrice],
+  group: [Bool],
+  rebate: Int,
+  plan: [Candidate],
+) {
+  require after.size == before.size and group.size == before.size
+  require every at, price in before {
+    after[at] == if group[at] { price - rebate } else { price }
+  }
+
+  claim fees(after, plan) == fees(before, plan) - rebate * heads(group, plan)
+  decreases plan.size
+
+  if plan.size > 0 {
+    last = plan[plan.size - 1]
+    prove fee(after, last) == fee(before, last) - rebate * heads_in(group, last)
+    each_head_saves(before, after, group, rebate, plan[..plan.size - 1])
+  }
 }

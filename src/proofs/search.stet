@@ -31,7 +31,7 @@ proof fn has_stand_ins(
   rival: [Lineup],
 ) {
   require gives_brackets(teams, brackets, bracket_of), keeps_the_rules(roster, teams, rival)
-  require every must in root.must_swim { not must }
+  require root.quotas.is_empty(), every must in root.must_swim { not must }
   require every candidate in root.pool { candidate.is_right(roster, brackets) }
   require every team, lineup in rival { covers(root.pool, roster, bracket_of[team], lineup) }
   claim root.holds(bracket_of, stand_ins(root.pool, roster, bracket_of, rival))
