@@ -1,5 +1,5 @@
 // A branch of the search is the plans that are made of some of the candidates, use certain swimmers
-// and meet some quotas. It's split in two by a question about one swimmer.
+// and meet some quotas. It's split in two by a question.
 import ./candidates { Candidate }
 import ./quota { Quota }
 import ./relay { all_different, share_a_swimmer, swims_in }
@@ -42,28 +42,35 @@ pub spec fn Branch.holds(self, bracket_of: [u32], plan: [Candidate]) -> Bool {
     }
 }
 
-// Does this swimmer swim at all, swim this stroke, swim in this bracket or swim with this teammate?
-pub data Question { swimmer: u32, about: Topic }
+pub type Question = about(swimmer: u32, topic: Topic) | meets(Quota)
+
+// Does the swimmer swim at all, swim this stroke, swim in this bracket or swim with this teammate?
 pub type Topic = swims | stroke(Leg) | bracket(u32) | teammate(u32)
 pub type Leg = Int where 0 <= it < 4
 
 // Whether a plan that has this candidate could give this answer.
 pub fn Question.allows(self, answer: Bool, candidate: Candidate) -> Bool {
-  if not candidate.has(@swimmer) { return true }
-  answer == match @about {
+  :about(swimmer, topic) = self else return true
+  if not candidate.has(swimmer) { return true }
+  answer == match topic {
     :swims => true
-    :stroke(stroke) => candidate.lineup[stroke] == @swimmer
+    :stroke(stroke) => candidate.lineup[stroke] == swimmer
     :bracket(bracket) => candidate.bracket == bracket
     :teammate(teammate) => candidate.has(teammate)
   }
 }
 
+// A plan that leaves a swimmer out answers no to any question about her.
 pub spec fn Question.answer_of(self, plan: [Candidate]) -> Bool {
-  any candidate in plan { candidate.has(@swimmer) and @allows(true, candidate) }
+  match self {
+    :about(swimmer, _) => any candidate in plan {
+      candidate.has(swimmer) and @allows(true, candidate)
+    }
+    :meets(quota) => quota.is_met(plan)
+  }
 }
 
-// Returns the part of the branch that gives this answer. A plan that leaves the swimmer out
-// answers no.
+// Returns the part of the branch that gives this answer.
 pub fn Branch.where_answer_is(self, question: Question, answer: Bool) -> Branch {
   claim every candidate in result.pool { @pool.has(candidate) }
 
@@ -76,8 +83,11 @@ pub fn Branch.where_answer_is(self, question: Question, answer: Bool) -> Branch 
     }
   }
 
-  var must_swim = copy @must_swim
-  if answer { must_swim[question.swimmer] = true }
-  pool = @pool.filter(candidate => question.allows(answer, candidate))
-  Branch { pool, must_swim, quotas: @quotas }
+  var must_swim = copy @must_swim, quotas = copy @quotas
+  match question {
+    :about(swimmer, _) => if answer { must_swim[swimmer] = true }
+    :meets(quota) => quotas.push(if answer { quota } else { quota.opposite() })
+  }
+
+  Branch { pool: @pool.filter(candidate => question.allows(answer, candidate)), must_swim, quotas }
 }

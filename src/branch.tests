@@ -4,7 +4,7 @@ const without_0 = Candidate { lineup: [4, 1, 2, 3], time: 100, bracket: 0 }
 const whole = Branch { pool: [with_0, also_with_0, without_0], must_swim: List.filled(5, false) }
 
 test "a question divides a swimmer's lineups, and leaves the others on both sides" {
-  question = Question { swimmer: 0, about: each(:stroke(0), :bracket(0), :teammate(1)) }
+  question = Question.about(0, each(:stroke(0), :bracket(0), :teammate(1)))
   expect whole.where_answer_is(question, true)
     == Branch { pool: [with_0, without_0], must_swim: [true, false, false, false, false] }
   expect whole.where_answer_is(question, false)
@@ -12,8 +12,16 @@ test "a question divides a swimmer's lineups, and leaves the others on both side
 }
 
 test "a swimmer is either required or left out" {
-  question = Question { swimmer: 0, about: :swims }
+  question = Question.about(0, :swims)
   expect whole.where_answer_is(question, true)
     == Branch { pool: whole.pool, must_swim: [true, false, false, false, false] }
   expect whole.where_answer_is(question, false).pool == [without_0]
+}
+
+test "a quota or its opposite is added, and no lineup is dropped" {
+  group: List<Bool> = [true, true, false, false, true]
+  enough = Quota { group, sense: :at_least, count: 3 }
+  expect whole.where_answer_is(:meets(enough), true) == Branch { ..whole, quotas: [enough] }
+  expect whole.where_answer_is(:meets(enough), false)
+    == Branch { ..whole, quotas: [Quota { group, sense: :at_most, count: 2 }] }
 }

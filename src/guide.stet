@@ -1,7 +1,7 @@
 // Chooses the question that splits a branch. Any choice gives the right answer, but poor ones can
 // take thousands of times as long. So it remembers how much each answer has raised the relaxation's
 // cost, and prefers questions that raise it on both sides.
-import ./branch { Branch, Question, Topic }
+import ./branch { Branch, Question }
 import ./relaxation { Relaxation, Split, least_saving }
 
 pub type Guide { rises: Map<(Question, Bool), Rises> }
@@ -19,11 +19,11 @@ const trial_overhead = 1000
 // Returns none if the relaxation has no blend. Plans at or over `limit` are of no interest.
 pub fn Guide.choose(edit self, relaxation: Relaxation, branch: Branch, limit: Int) -> Split? {
   var splits = relaxation.splits(branch)
-  earliest = try splits.map(split => stage(split.question.about)).min()
-  splits.retain(split => stage(split.question.about) == earliest)
+  earliest = try splits.map(split => stage(split.question)).min()
+  splits.retain(split => stage(split.question) == earliest)
 
   // With nothing else to go by, it asks who swims at all, and takes the most even split.
-  splits.sort_by(split => (split.question.about != :swims, -min(split.yes, split.no)))
+  splits.sort_by(split => (split.question is not :about(_, :swims), -min(split.yes, split.no)))
 
   untried = splits.filter(split => not @rises.has((split.question, true)))
   for split in untried.first_items(trial_budget / (branch.pool.size + trial_overhead)) {
@@ -65,8 +65,11 @@ fn moved(split: Split, answer: Bool) -> F64 {
 
 // Who swims which stroke comes first. That settles the total, and there may be very many ways to
 // deal the same swimmers into teams.
-table stage(topic: Topic) -> Int {
-  :swims or :stroke(_) => 0
-  :bracket(_)          => 1
-  :teammate(_)         => 2
+fn stage(question: Question) -> Int {
+  match question {
+    :meets(_) => 0
+    :about(_, :swims | :stroke(_)) => 1
+    :about(_, :bracket(_)) => 2
+    :about(_, :teammate(_)) => 3
+  }
 }

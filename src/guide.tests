@@ -17,7 +17,7 @@ test "asks the question that raises the cost most" {
   (branch, relaxation) = solved(fast + [lineup([9, 10, 11, 12], 200)])
   var guide = Guide()
   split = guide.choose(relaxation, branch, 1000) else panic("there's a blend")
-  expect split.question.swimmer >= 9 and split.question.about == :swims
+  expect split.question is :about(swimmer, :swims) and swimmer >= 9
 }
 
 test "has nothing to ask when there's no blend" {

@@ -5,18 +5,24 @@
 import ./bound { Price, max_price, parts }
 import ./branch { Branch, Question, Topic }
 import ./candidates { Candidate }
+import ./quota { Quota }
 import ./simplex { Simplex }
 
-// There's a row for each swimmer, and then one for each bracket. A row's spare column sits its
-// swimmer out, or leaves a team unfilled. A lineup is `barred` once an answer has ruled it out.
+// There's a row for each swimmer, then one for each bracket, and then one for each quota. A row's
+// spare column sits its swimmer out, leaves a team unfilled, or holds the room that its quota has
+// left. A lineup is `barred` once an answer has ruled it out, and so is a breach of a quota.
 type Column = spare(row: Int) | lineup(Candidate) | barred
 
 // What the rules forbid is allowed at the cost `penalty`, so that there's always a solution, and a
-// branch can start from its parent's.
+// branch can start from its parent's. `spare_rows` has the rows in which each spare column has a
+// one.
 pub type Relaxation {
   simplex: Simplex,
   basis: List<Column>,
+  spare_rows: List<List<Int>>,
   swimmers: Size,
+  first_quota: Size,
+  seats: Int,
   ceiling: F64,
   penalty: F64,
 }
@@ -35,8 +41,16 @@ pub fn Relaxation.new(swimmers: Size, bracket_of: [u32], ceiling: Int) -> Relaxa
     totals[swimmers + Int(bracket)] += 1.0
   }
 
-  basis = List.filled_by(totals.size, row => Column.spare(row))
-  Relaxation { simplex: Simplex(totals), basis, swimmers, ceiling: F64(ceiling), penalty: 0.0 }
+  Relaxation {
+    basis: List.filled_by(totals.size, row => Column.spare(row)),
+    spare_rows: List.filled_by(totals.size, row => [row]),
+    swimmers,
+    first_quota: totals.size,
+    simplex: Simplex(totals),
+    seats: 4 * bracket_of.size,
+    ceiling: F64(ceiling),
+    penalty: 0.0,
+  }
 }
 
 // Solves `side`, which is the part of the last branch that gives this answer.
@@ -46,8 +60,24 @@ pub fn Relaxation.after_answer(self, question: Question, answer: Bool, side: Bra
     if column is :lineup(candidate) and not question.allows(answer, candidate) { column = :barred }
   }
 
+  for quota in side.quotas[@basis.size - @first_quota..] { next.add_quota(quota) }
   next.solve(side)
   next
+}
+
+// A quota's row limits how many sit out, so that no lineup has to be in it. If at least so many of
+// a group swim, only so many of them can sit out. If at most so many do, that goes for the others.
+fn Relaxation.add_quota(edit self, quota: Quota) {
+  is_at_least = quota.sense == :at_least
+  limited = List.filled_by(@swimmers, at => at).filter(at => quota.group[at] == is_at_least)
+  needed = if is_at_least { quota.count } else { @seats - quota.count }
+
+  row = @basis.size
+  for swimmer in limited { @spare_rows[swimmer].push(row) }
+  slots = limited.filter_map(swimmer => @basis.find(:spare(swimmer)))
+  @simplex.add_row(slots, F64(limited.size - needed))
+  @basis.push(:barred)
+  @spare_rows.push([row])
 }
 
 // A high penalty magnifies rounding errors, so it starts low. But if the ages miss the brackets by
@@ -85,13 +115,13 @@ fn Relaxation.minimize(edit self, branch: Branch) {
 fn Relaxation.cost(self, column: Column, branch: Branch) -> F64 {
   match column {
     :lineup(candidate) => F64(candidate.time)
-    :spare(row) if @may_sit_out(row, branch) => 0.0
+    :spare(row) if @is_spare_free(row, branch) => 0.0
     :spare(_) | :barred => @penalty
   }
 }
 
-fn Relaxation.may_sit_out(self, row: Int, branch: Branch) -> Bool {
-  row < @swimmers and not branch.must_swim[row]
+fn Relaxation.is_spare_free(self, row: Int, branch: Branch) -> Bool {
+  if row < @swimmers { not branch.must_swim[row] } else { row >= @first_quota }
 }
 
 // Takes the best from each stretch of the pool. The best overall would all share a few swimmers.
@@ -112,9 +142,9 @@ fn Relaxation.best_of(self, pool: [Candidate]) -> Candidate? {
 
 // Brings in one column. Returns false if none helps.
 fn Relaxation.improve(edit self, shortlist: [Candidate], branch: Branch) -> Bool {
-  for row in 0..@swimmers {
-    if @may_sit_out(row, branch) and @simplex.reduced_cost([row], 0.0) < -least_saving {
-      return @bring_in(:spare(row), [row], 0.0)
+  for row, rows in @spare_rows {
+    if @is_spare_free(row, branch) and @simplex.reduced_cost(rows, 0.0) < -least_saving {
+      return @bring_in(:spare(row), rows, 0.0)
     }
   }
 
@@ -133,10 +163,11 @@ inline fn Relaxation.rows(self, candidate: Candidate) -> [Int; 5] {
   [Int(a), Int(b), Int(c), Int(d), @swimmers + Int(candidate.bracket)]
 }
 
-// Any prices are safe, so one that's out of range may be clamped.
+// Returns a price for each swimmer, and then one for each quota. Any prices are safe, so one that's
+// out of range may be clamped.
 pub fn Relaxation.prices(self) -> List<Price> {
-  List.filled_by(@swimmers, row => {
-    (-@simplex.duals[row] * F64(parts)).round().to_int_clamped(-max_price, max_price)
+  (@spare_rows[..@swimmers] + @spare_rows[@first_quota..]).map(rows => {
+    (@simplex.reduced_cost(rows, 0.0) * F64(parts)).round().to_int_clamped(-max_price, max_price)
   })
 }
 
@@ -165,43 +196,62 @@ pub fn Relaxation.total_cost(self, branch: Branch) -> F64 {
   total
 }
 
-// How much of the swimmer the blend has on each side of a question.
+// How much of a swimmer the blend has on each side of a question.
 pub data Split { question: Question, yes: F64, no: F64 }
 
-// Returns the questions that the blend answers both ways, so that neither side can keep it.
+// Returns the questions about a swimmer that the blend answers both ways, so that neither side can
+// keep it.
 pub fn Relaxation.splits(self, branch: Branch) -> List<Split> {
-  var asked = Set<Question>()
+  var asked = Set<(u32, Topic)>()
   for slot, column in @basis {
     :lineup(candidate) = column else continue
     if not (least_amount < @simplex.amounts[slot] < 1.0 - least_amount) { continue }
     for stroke, swimmer in candidate.lineup {
-      for about in [Topic.swims, :stroke(stroke), :bracket(candidate.bracket)] {
-        _ = asked.add(Question { swimmer, about })
+      for topic in [Topic.swims, :stroke(stroke), :bracket(candidate.bracket)] {
+        _ = asked.add((swimmer, topic))
       }
 
       for other in candidate.lineup {
-        if other > swimmer { _ = asked.add(Question { swimmer, about: :teammate(other) }) }
+        if other > swimmer { _ = asked.add((swimmer, :teammate(other))) }
       }
     }
   }
 
   asked
-    .map(question => @split(question, branch))
+    .map(((swimmer, topic)) => @split(swimmer, topic, branch))
     .filter(each => min(each.yes, each.no) > least_amount)
 }
 
-fn Relaxation.split(self, question: Question, branch: Branch) -> Split {
+fn Relaxation.split(self, swimmer: u32, topic: Topic, branch: Branch) -> Split {
+  question = Question.about(swimmer, topic)
   var yes = 0.0, no = 0.0
   for slot, column in @basis {
     amount = @simplex.amounts[slot]
     match column {
-      :lineup(candidate) if candidate.has(question.swimmer) => {
+      :lineup(candidate) if candidate.has(swimmer) => {
         if question.allows(true, candidate) { yes += amount } else { no += amount }
       }
-      :spare(row) if row == question.swimmer and @may_sit_out(row, branch) => no += amount
+      :spare(row) if row == swimmer and @is_spare_free(row, branch) => no += amount
       else => {}
     }
   }
 
   Split { question, yes, no }
+}
+
+// If the blend uses, say, five and a half of this group, it asks whether at least six swim.
+pub fn Relaxation.head_count_split(self, group: [Bool], branch: Branch) -> Split? {
+  var heads = F64(group.count(is_in => is_in))
+  for slot, column in @basis {
+    if column is :spare(row) and row < @swimmers and group[row] { heads -= @simplex.amounts[slot] }
+  }
+
+  yes = heads - heads.floor()
+  if min(yes, 1.0 - yes) <= least_amount { return none }
+  count = try heads.ceil().to_int()
+  quota = Quota { group, sense: :at_least, count }
+
+  // A rounding error could leave the blend in breach of an answer. Asking again would never end.
+  if branch.quotas.has(quota) or branch.quotas.has(quota.opposite()) { return none }
+  Split { question: :meets(quota), yes, no: 1.0 - yes }
 }

@@ -49,3 +49,26 @@ test "either answer to a split does away with a blend" {
     expect has_best
   }
 }
+
+test "either answer about a head count does away with a blend" {
+  // The blend has half of each fast lineup and half of the first slow one.
+  fast = [lineup([0, 1, 3, 4], 100), lineup([1, 2, 5, 6], 100), lineup([2, 0, 7, 8], 100)]
+  slow = [
+    lineup([9, 10, 11, 12], 200),
+    lineup([13, 10, 11, 12], 201),
+    lineup([14, 10, 11, 12], 250),
+  ]
+  (branch, blended) = two_teams(fast[..] + slow)
+  group = List.filled_by(20, at => at == 9 or at == 13)
+  split = blended.head_count_split(group, branch) else panic("half of one of them swims")
+  expect split.question == :meets(Quota { group, sense: :at_least, count: 1 })
+
+  (answer, lowest) = each((true, 300), (false, 275))
+  side = branch.where_answer_is(split.question, answer)
+  relaxation = blended.after_answer(split.question, answer, side)
+  expect might_beat(lowest + 1, side, relaxation) and not might_beat(lowest, side, relaxation)
+  expect relaxation.head_count_split(group, side) is none
+
+  // Not even a blend that ignores the answer is asked again.
+  expect blended.head_count_split(group, side) is none
+}

@@ -41,6 +41,19 @@ pub fn Simplex.set_costs(edit self, costs: [F64]) {
   }
 }
 
+// Adds an equation, in which the columns in these slots have a one. Whatever they add up to beyond
+// `total` is held in a new slot, whose column has a minus one there. Call `set_costs` next.
+pub fn Simplex.add_row(edit self, slots: [Int], total: F64) {
+  var line = List.filled(@totals.size, 0.0)
+  for slot in slots { add_scaled(edit line, @inverse[slot], 1.0) }
+  for edit each in @inverse { each.push(0.0) }
+  @inverse.push(line + [-1.0])
+  @totals.push(total)
+  @amounts.push(0.0)
+  @duals.push(0.0)
+  @nudges.push(1.0)
+}
+
 // How much the total cost would change for each unit of this column.
 pub inline fn Simplex.reduced_cost(self, rows: [Int], cost: F64) -> F64 {
   var reduced = cost

@@ -24,3 +24,13 @@ test "nothing limits an empty column" {
   var simplex = Simplex([1.0])
   expect simplex.bring_in([], -1.0) is none
 }
+
+test "a new row holds its excess in a new slot, until another column takes over" {
+  var simplex = Simplex([3.0, 2.0])
+  simplex.add_row([0, 1], 4.0)
+  simplex.set_costs([1.0, 1.0, 100.0])
+  expect simplex.amounts == [3.0, 2.0, 1.0]
+
+  expect simplex.bring_in([0], 5.0) == 2
+  expect simplex.amounts == [2.0, 2.0, 1.0] and simplex.duals == [5.0, 5.0, -4.0]
+}
