@@ -3,10 +3,19 @@
 // cost, and prefers questions that raise it on both sides.
 import ./branch { Branch, Question }
 import ./relaxation { Relaxation, Split, least_saving }
+import ./relay { Swimmer }
 
-pub type Guide { rises: Map<(Question, Bool), Rises> }
+// It counts heads in `groups`, which are the swimmers over each age.
+pub type Guide { groups: List<List<Bool>>, rises: Map<(Question, Bool), Rises> }
 
-pub fn Guide.new() -> Guide { Guide { rises: Map() } }
+pub fn Guide.new(roster: [Swimmer]) -> Guide {
+  var groups = List<List<Bool>>()
+  for swimmer in roster {
+    groups.push_unique(roster.map(other => other.age > swimmer.age))
+  }
+
+  Guide { groups, rises: Map() }
+}
 
 // Each rise is divided by how much of the swimmer had to change sides.
 type Rises { sum: F64 = 0.0, count: Int = 0 }
@@ -18,7 +27,8 @@ const trial_overhead = 1000
 
 // Returns none if the relaxation has no blend. Plans at or over `limit` are of no interest.
 pub fn Guide.choose(edit self, relaxation: Relaxation, branch: Branch, limit: Int) -> Split? {
-  var splits = relaxation.splits(branch)
+  var splits = @groups.filter_map(group => relaxation.head_count_split(group, branch))
+  splits.append(relaxation.splits(branch))
   earliest = try splits.map(split => stage(split.question)).min()
   splits.retain(split => stage(split.question) == earliest)
 
@@ -63,8 +73,9 @@ fn moved(split: Split, answer: Bool) -> F64 {
   if answer { split.no } else { split.yes }
 }
 
-// Who swims which stroke comes first. That settles the total, and there may be very many ways to
-// deal the same swimmers into teams.
+// Head counts come first. If a blend needs half of an old swimmer, then ruling her out only brings
+// in half of another. Who swims which stroke comes next. That settles the total, and there may be
+// very many ways to deal the same swimmers into teams.
 fn stage(question: Question) -> Int {
   match question {
     :meets(_) => 0

@@ -33,7 +33,7 @@ pub fn best_plan(roster: [Swimmer], teams: [Team]) -> List<Lineup>? {
     must_swim: List.filled(roster.size, false),
   }
 
-  best = best_in(root, bracket_of)
+  best = best_in(root, bracket_of, Guide(roster))
   prove every rival: List<Lineup> {
     if keeps_the_rules(roster, teams, rival) {
       best is some(plan) and total(plan) <= total_time(roster, rival)
@@ -63,7 +63,7 @@ fn shared_brackets(teams: [Team]) -> (List<Bracket>, List<u32>) {
 
 // Looks just above the lower bound first, where few candidates are in the running, and then
 // further and further up.
-fn best_in(root: Branch, bracket_of: [u32]) -> List<Candidate>? {
+fn best_in(root: Branch, bracket_of: [u32], take guide: Guide) -> List<Candidate>? {
   claim if result is some(plan) { is_plan_from(root.pool, bracket_of, plan) }
   claim every rival: List<Candidate> {
     if root.holds(bracket_of, rival) { result is some(plan) and total(plan) <= total(rival) }
@@ -82,7 +82,7 @@ fn best_in(root: Branch, bracket_of: [u32]) -> List<Candidate>? {
   relaxation.solve(root)
   bound = try Bound.of(root, bracket_of, relaxation.prices())
 
-  var search = Search { bracket_of, limit: 0 }, margin = 1
+  var search = Search { bracket_of, limit: 0, guide }, margin = 1
   loop {
     invariant search.best is none and search.bracket_of == bracket_of
 
@@ -95,12 +95,7 @@ fn best_in(root: Branch, bracket_of: [u32]) -> List<Candidate>? {
 }
 
 // Only plans whose total is under `limit` are of interest. Each one that's found lowers it.
-type Search {
-  bracket_of: List<u32>,
-  limit: Int,
-  best: List<Candidate>? = none,
-  guide: Guide = Guide(),
-}
+type Search { bracket_of: List<u32>, limit: Int, best: List<Candidate>? = none, guide: Guide }
 
 // Nothing has changed since `before`, or a better plan has been found in the pool.
 spec fn Search.has_advanced(self, before: Search, pool: [Candidate]) -> Bool {
