@@ -109,3 +109,14 @@ test "says what's wrong with the teams" {
   expect teams_mistake("A,320,\n") == `2: highest should be a whole number, but is ""`
   expect teams_mistake("A,1,2\na,1,2\n") == "3: a is already on line 2"
 }
+
+test "a blank row is skipped, wherever it is and however many cells it has" {
+  ann = "Ann,34,1,,,\n"
+  blank = each(",,,,,\n", "  \n", ",,\n")
+  expect read_roster(each(blank + header + ann, header + ann + blank)) == read_roster(header + ann)
+}
+
+test "ignored columns can have the same heading" {
+  text = "name,age,back,date,breast,date,fly,Date,free\nAnn,34,1,May,2,June,3,July,4\n"
+  expect read_roster(text) == [Swimmer { name: "Ann", age: 34, times: [100, 200, 300, 400] }]
+}
