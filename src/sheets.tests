@@ -1,3 +1,5 @@
+import random
+
 const header = "name,age,back,breast,fly,free\n"
 
 fn roster_mistake(text: Str) -> Text {
@@ -119,4 +121,30 @@ test "a blank row is skipped, wherever it is and however many cells it has" {
 test "ignored columns can have the same heading" {
   text = "name,age,back,date,breast,date,fly,Date,free\nAnn,34,1,May,2,June,3,July,4\n"
   expect read_roster(text) == [Swimmer { name: "Ann", age: 34, times: [100, 200, 300, 400] }]
+}
+
+// Adds blank rows and other columns to a sheet, wherever the seed says.
+fn cluttered(seed: u64, sheet: Str) -> Text {
+  var rng = random.new(seed)
+  var rows = sheet.lines().map(line => line.split(',').map(cell => "{cell}"))
+  for _ in 0..rng.below(5) {
+    at = rng.below(rows[0].size + 1)
+    for edit row in rows {
+      row.insert(at, ["", " ", "date", "Date", "31.25"][rng.below(5)])
+    }
+  }
+
+  for _ in 0..rng.below(4) {
+    blank: List<Text> = List.filled_by(1 + rng.below(12), _ => ["", " ", `""`][rng.below(3)])
+    rows.insert(rng.below(rows.size + 1), blank)
+  }
+
+  rows.map(row => row.join(",")).join("\n")
+}
+
+test "blank rows and other columns make no difference" (seed: u64) {
+  roster = "{header}Ann,34,31.25,,1:02.5,28\nBo,71,NT,45.00,-,39\n"
+  teams = "team,lowest,highest\nA,160,199\nB,200,239\n"
+  expect read_roster(cluttered(seed, roster)) == read_roster(roster)
+  expect read_teams(cluttered(seed, teams)) == read_teams(teams)
 }
