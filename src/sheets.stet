@@ -7,6 +7,12 @@ import ./relay { Age, Bracket, Stroke, Swimmer, Team, max_age }
 
 pub data Mistake { line: Int, message: Text }
 
+// The cells of the columns that are wanted, by their names.
+type Row { line: Int, cells: Map<Text, Text> }
+
+// How many columns there are, and where the ones that are wanted are.
+type Header { width: Int, positions: Map<Text, Int> }
+
 pub fn read_roster(text: Str) -> List<Swimmer> {
   // A swimmer who was listed twice could be made to swim twice.
   claim if succeeds {
@@ -35,7 +41,7 @@ fn read_rows<T: Owned>(
   text: Str,
   name_column: Str,
   others: [Str],
-  read: fn(csv.Reader) -> T fails Mistake,
+  read: fn(Row) -> T fails Mistake,
 ) -> List<(Text, T)> {
   claim if succeeds {
     every later in 0..result.size {
@@ -44,17 +50,13 @@ fn read_rows<T: Owned>(
   }
 
   {
-    var row = csv.named_reader(text, ',')
-    row.rename_columns(heading => unicode.trim(heading).lower_ascii())
-    for column in [name_column] + others {
-      if not row.names.has(column) { fail mistake(row, "the header has no column \"{column}\"") }
-    }
-
+    var reader = csv.reader(text, ',')
+    header = read_header(edit reader, [name_column] + others)
     var rows = List<(Text, T)>(), lines = Map<Text, Int>()
-    while row.next() {
+    while next_filled(edit reader) {
       invariant every seen in rows { lines.has(name_key(seen.0)) }
 
-      if row.row.all(each => each.is_blank()) { continue }
+      row = header.row(reader)
       name = cell(row, name_column)
       key = name_key(name)
       if key.is_empty() { fail mistake(row, "the name is missing") }
@@ -69,6 +71,47 @@ fn read_rows<T: Owned>(
   }
 }
 
+// Moves to the next row that isn't blank, and returns false if there's none.
+fn next_filled(edit reader: csv.Reader) -> Bool {
+  while reader.next() {
+    if not reader.row.all(each => each.is_blank()) { return true }
+  }
+
+  false
+}
+
+fn read_header(edit reader: csv.Reader, columns: [Str]) -> Header {
+  headings: List<Text> = if next_filled(edit reader) {
+    reader.row.map(heading => unicode.trim(heading).lower_ascii())
+  } else {
+    []
+  }
+
+  var positions = Map<Text, Int>()
+  for column in columns {
+    at = headings.find_where(heading => heading == column)
+      else fail Mistake { line: reader.line, message: "the header has no column \"{column}\"" }
+    if headings[at + 1..].any(heading => heading == column) {
+      fail Mistake { line: reader.line, message: "the header has two columns \"{column}\"" }
+    }
+
+    positions[column] = at
+  }
+
+  Header { width: headings.size, positions }
+}
+
+// A row of the wrong length may have its cells under the wrong headings, so it's refused.
+fn Header.row(self, reader: csv.Reader) -> Row {
+  if reader.row.size != @width {
+    fail csv.ParseError { line: reader.line, kind: :wrong_cell_count }
+  }
+
+  var cells = Map<Text, Text>()
+  for column, at in @positions { cells[column] = unicode.trim(reader.row[at]) }
+  Row { line: reader.line, cells }
+}
+
 // Names have the same key if they differ only in capitals, spacing or characters that can't be
 // seen, which often come along when a name is pasted.
 fn name_key(name: Str) -> Text {
@@ -80,28 +123,28 @@ fn name_key(name: Str) -> Text {
   unicode.name_key(printf.replace_control_chars(unicode.words(visible).join(" ")))
 }
 
-fn read_age(row: csv.Reader) -> Age {
+fn read_age(row: Row) -> Age {
   if cell(row, "age").parse_digits(10) is some(years) and Age.of(years) is some(age) { return age }
   fail bad_cell(row, "age", "a whole number up to {max_age}")
 }
 
-fn read_bracket(row: csv.Reader) -> Bracket {
+fn read_bracket(row: Row) -> Bracket {
   lowest = read_age_sum(row, "lowest")
   highest = read_age_sum(row, "highest")
   if lowest > highest { fail mistake(row, "lowest is above highest") }
   Bracket { lowest, highest }
 }
 
-fn read_age_sum(row: csv.Reader, column: Str) -> Int {
+fn read_age_sum(row: Row, column: Str) -> Int {
   cell(row, column).parse_digits(10) else fail bad_cell(row, column, "a whole number")
 }
 
-fn read_times(row: csv.Reader) -> [Time?; 4] {
+fn read_times(row: Row) -> [Time?; 4] {
   [read_time(row, :back), read_time(row, :breast), read_time(row, :fly), read_time(row, :free)]
 }
 
 // NT is how entry sheets say "no time".
-fn read_time(row: csv.Reader, stroke: Stroke) -> Time? {
+fn read_time(row: Row, stroke: Stroke) -> Time? {
   text = cell(row, stroke.name)
   if text == "" or text == "-" or text.equals_no_case_ascii("NT") { return none }
   time = clock.parse(text)
@@ -109,12 +152,12 @@ fn read_time(row: csv.Reader, stroke: Stroke) -> Time? {
   time
 }
 
-fn cell(row: csv.Reader, column: Str) -> Text {
-  unicode.trim(row.get(column) else panic("the header was checked for every column"))
+fn cell(row: Row, column: Str) -> Text {
+  row.cells.get(column) else panic("the header was checked for every column")
 }
 
-fn bad_cell(row: csv.Reader, column: Str, expected: Str) -> Mistake {
+fn bad_cell(row: Row, column: Str, expected: Str) -> Mistake {
   mistake(row, "{column} should be {expected}, but is \"{cell(row, column)}\"")
 }
 
-fn mistake(row: csv.Reader, take message: Text) -> Mistake { Mistake { line: row.line, message } }
+fn mistake(row: Row, take message: Text) -> Mistake { Mistake { line: row.line, message } }

@@ -91,6 +91,17 @@ test "a short row is refused" {
   expect roster_mistake("{header}Ann,34,1,,\n").starts_with("2: ")
 }
 
+test "a long row is refused, since a comma in a cell may have shifted the rest" {
+  expect roster_mistake("{header}Ann,34,31,25,,,\n")
+    == "2: a row has a different number of cells than the header"
+}
+
+test "a column that's read can't be there twice" {
+  column = each("name", "age", "back", "breast", "fly", "free")
+  expect roster_mistake(",,\n{column.upper_ascii()},{header}")
+    == "2: the header has two columns \"{column}\""
+}
+
 test "reads teams" {
   expect read_teams("team,lowest,highest\nA,160,199\nB,200,200\n") == [
     Team { name: "A", bracket: Bracket { lowest: 160, highest: 199 } },
