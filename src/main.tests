@@ -140,6 +140,21 @@ test "names the file and the line of a mistake" with scenarios {
   })
 }
 
+test "a swimmer who's listed with two kinds of apostrophe doesn't swim twice" with scenarios {
+  roster = """
+    name,age,back,breast,fly,free
+    Pat O'Neil,40,31,,,
+    Bo,40,,32,,
+    Cy,40,,,33,
+    Pat O\u{2019}Neil,40,,,,34
+    """
+
+  with_files(roster, "A,160,199", () => {
+    expect run_command("roster teams")
+      == refused("roster, line 5: Pat O\u{2019}Neil is already on line 2")
+  })
+}
+
 test "a name can't send codes to the terminal" with scenarios {
   with_files(club.replace("Ann", "Ann\u{1b}[2J"), "A\u{1b}[2J,240,279", () => {
     result = run_command("roster teams")
