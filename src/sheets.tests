@@ -68,6 +68,34 @@ test "nobody can be listed twice by a difference that can't be seen" {
   expect teams_mistake("{first},1,2\n{again},1,2\n") == "3: {again} is already on line 2"
 }
 
+// One person's name in pieces, with the ways that keyboards and autocorrection write each.
+const spellings: List<List<Text>> = [
+  ["Ann", "ANN", "\u{ff21}\u{ff4e}\u{ff4e}"],
+  ["-", "\u{2010}", "\u{2011}", "\u{2013}", "\u{2014}", "\u{2212}"],
+  ["Işık", "IŞIK"],
+  [" ", "  ", "\u{a0}", "\u{3000}", "\u{200e} "],
+  ["\"", "\u{201c}", "\u{201e}", "\u{ab}"],
+  ["İpek", "ipek", "I\u{307}PEK"],
+  ["\" ", "\u{201d} ", "\u{201c} ", "\u{bb} "],
+  ["O", "o"],
+  ["'", "\u{2019}", "\u{2018}", "\u{2bc}", "\u{2bb}", "`", "\u{b4}", "\u{2032}", "\u{ff07}"],
+  ["Néil", "Ne\u{301}il", "NÉIL"],
+]
+
+fn quoted_spelling(edit rng: random.Rng) -> Text {
+  var name = ""
+  for ways in spellings { name.add(ways[rng.below(ways.size)]) }
+  "\"" + name.replace("\"", "\"\"") + "\""
+}
+
+test "nobody can be listed twice, however their name is typed" (seed: u64) {
+  var rng = random.new(seed)
+  first = quoted_spelling(edit rng)
+  again = quoted_spelling(edit rng)
+  expect roster_mistake("{header}{first},34,1,,,\n{again},34,,1,,\n").ends_with("already on line 2")
+  expect teams_mistake("{first},1,2\n{again},1,2\n").ends_with("already on line 2")
+}
+
 test "names that look different are different swimmers" {
   other = each("Ann Lee 2", "AnnLee", "Ann Lée", "Ann-Lee")
   expect read_roster("{header}Ann Lee,34,1,,,\n{other},34,1,,,\n").size == 2
