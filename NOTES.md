@@ -15,7 +15,7 @@
 
 ## Other rules
 - An age is a whole number up to 150, which catches a year of birth. A time is from 0.01 to 99:59.99, so 0 is refused and isn't read as "no time".
-- Two swimmers, or two teams, can't have the same name, even if it differs in capitals, spacing or characters that can't be seen.
+- Two swimmers, or two teams, can't have the same name, even if it differs in capitals (with or without the dot of a Turkish i), spacing, characters that can't be seen, or the style of a letter, a quote or a dash, as with O'Neil and O’Neil.
 - Every column has to be in the header, even for a stroke that nobody swims, and only once. Columns that are ignored may share a heading. Blank rows are skipped, even above the header. Any other row has to have as many cells as the header.
 - A file with no teams is a mistake, but an empty roster only means that the teams can't be filled.
 - Men and women aren't told apart, since SPEC.md doesn't.

@@ -112,15 +112,28 @@ fn Header.row(self, reader: csv.Reader) -> Row {
   Row { line: reader.line, cells }
 }
 
-// Names have the same key if they differ only in capitals, spacing or characters that can't be
-// seen, which often come along when a name is pasted.
+// Names have the same key if they differ only in capitals, spacing, the style of a letter, a quote
+// or a dash, or characters that can't be seen, which often come along when a name is pasted.
 fn name_key(name: Str) -> Text {
   var visible = ""
   for char in name.chars {
-    if not unicode.is_default_ignorable(char) { visible.push_char(char) }
+    if not unicode.is_default_ignorable(char) { visible.push_char(plain(char)) }
   }
 
-  unicode.name_key(printf.replace_control_chars(unicode.words(visible).join(" ")))
+  spaced = unicode.words(unicode.nfkc(visible)).join(" ")
+
+  // In Turkish, I is the capital of ı, and İ is that of i.
+  unicode.name_key(printf.replace_control_chars(spaced)).replace("ı", "i").replace("i\u{307}", "i")
+}
+
+// What a plain keyboard has for a quote or a dash.
+fn plain(char: Char) -> Char {
+  match char {
+    '\u{2018}'..='\u{201b}' | '\u{2bb}' | '\u{2bc}' | '`' | '\u{b4}' | '\u{2032}' => '\''
+    '\u{201c}'..='\u{201f}' | '\u{ab}' | '\u{bb}' => '"'
+    '\u{2010}'..='\u{2015}' | '\u{2212}' => '-'
+    else => char
+  }
 }
 
 fn read_age(row: Row) -> Age {
