@@ -155,6 +155,14 @@ test "a swimmer who's listed with two kinds of apostrophe doesn't swim twice" wi
   })
 }
 
+test "a direction mark that was pasted with a name doesn't show" with scenarios {
+  mark = each("\u{200e}", "\u{200f}", "\u{61c}")
+  with_files(club.replace("Ann", "Ann{mark}"), "Sharks{mark},240,279", () => {
+    printout = run_command("roster teams").stdout
+    expect printout.starts_with("Sharks (age sum 240 to 279)\n") and printout.contains(" Ann ")
+  })
+}
+
 test "a name can't send codes to the terminal" with scenarios {
   with_files(club.replace("Ann", "Ann\u{1b}[2J"), "A\u{1b}[2J,240,279", () => {
     result = run_command("roster teams")
