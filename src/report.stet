@@ -1,5 +1,4 @@
 // Words the answer for the coach.
-import printf
 import unicode
 import ./clock
 import ./obstacle
@@ -84,6 +83,7 @@ fn reason(roster: [Swimmer], teams: [Team]) -> Text {
 }
 
 fn heading(team: Team) -> Text {
-  name = printf.replace_control_chars(team.name)
+  // A table of one cell makes the name safe to show, in the same way as a swimmer's.
+  name = unicode.format_table([[team.name]], []).trim_suffix("\n")
   "{name} (age sum {team.bracket.lowest} to {team.bracket.highest})"
 }
