@@ -97,6 +97,7 @@ fn fair_prices(branch: Branch, proposed: [Price]) -> (List<NetPrice>, Int) {
   }
 
   for at, quota in branch.quotas {
+    // Each quota lowers the prices, and lowers the most that's paid by no more than any plan saves.
     invariant pays_at_most(branch, prices, most_paid)
 
     rebate = match quota.sense {

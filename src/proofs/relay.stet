@@ -18,7 +18,6 @@ pub proof fn one_for_each_team(roster: [Swimmer], teams: [Team], plan: [Lineup],
 
   if keeps_the_rules(roster, teams, plan) {
     able = range_list(0, roster.size).filter(at => roster[at].times[Int(stroke)] is not none)
-    prove able.size == with_a_time(roster, stroke)
     chosen = plan.map(lineup => Int(lineup[Int(stroke)]))
 
     prove every at in chosen {
@@ -26,7 +25,6 @@ pub proof fn one_for_each_team(roster: [Swimmer], teams: [Team], plan: [Lineup],
     }
 
     filter_is(range_list(0, roster.size), at => roster[at].times[Int(stroke)] is not none)
-    prove every at in chosen { able.has(at) }
     prove chosen.all_distinct(at => at)
     pigeonhole(chosen, at => at, able)
   }
