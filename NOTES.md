@@ -1,7 +1,10 @@
 # Notes
 
 ## Open questions
-- SPEC.md says that the swimmers are adults, but not from what age, and governing bodies differ (18 in some, 25 in others). The program leaves eligibility to the coach, and refuses nobody for being young.
+- SPEC.md says that the swimmers are adults, but not from what age, and governing bodies differ (18 in some, 25 in others). The program leaves eligibility to the coach, and refuses nobody for being young. So 6, typed for 62, is accepted. Should an age under 18 be refused?
+- Should a time that nobody could swim be refused? `1.05`, typed for `1:05`, is read as 1.05 seconds, and gets that swimmer picked. SPEC.md gives no distance, so the program sets no minimum.
+- Should letters from different alphabets that look alike count as the same in a name? They don't, so someone who's listed once as Ann and once with a Cyrillic А can swim twice, as she can under any two spellings.
+- Should it read CSV with semicolons, an older encoding or lone CRs, as some spreadsheets save it? It refuses those with exit code 2.
 
 ## Rules that must always hold
 1. Nobody swims twice, on one team or on two.

@@ -26,14 +26,14 @@ Total time: 4:48.65
 Ann is the fastest swimmer, but B can't be filled without her.
 
 ## The two files
-Both are CSV in UTF-8, as a spreadsheet saves them. The columns can be in any order, and others are ignored.
+Both are CSV in UTF-8, with commas between the cells. In a spreadsheet, save them as "CSV UTF-8". The columns can be in any order, and others are ignored.
 
 ```
 name,age,back,breast,fly,free
 Bo,28,31.00,,30.25,27.10
 Flo,66,44.20,1:01.05,,37.00
 ```
-A time has at most two decimals. For no time, leave the cell blank, or write `-` or `NT`.
+A time has at most two decimals, and its minutes need a colon: `1.05` is just over a second. For no time, leave the cell blank, or write `-` or `NT`.
 
 ```
 team,lowest,highest
@@ -44,7 +44,9 @@ A team's four ages have to add up to at least `lowest` and at most `highest`. Fo
 The exit code is 0 if it printed lineups, 1 if the teams can't all be filled, 2 for a mistake in the command or a file, and 3 if the output was lost.
 
 ## How long it takes
-A club of 48 with up to 12 teams usually takes well under a second. It looks at every group of four, so 100 swimmers take about a second and 100 MB (a few seconds if many plans nearly tie), and 200 take 10 seconds and 1.4 GB. It never settles for less than the best, so contrived input can take much longer. The slowest that we found had brackets of one even sum each, and nearly all ages even.
+A club of 48 with up to 12 teams usually takes well under a second. It never settles for less than the best, so no time is promised, but the slowest of some 20,000 drawn clubs of up to 50 took 11 seconds. The slow ones have many equal times, or brackets that overlap or are very narrow.
+
+It looks at every group of four, in each bracket that they fit. So 100 swimmers take about a second and 100 MB (a few seconds if many plans nearly tie, and 8 seconds and 600 MB if twelve brackets overlap), and 200 take 15 seconds and 1.4 GB.
 
 The search is branch and bound (src/search.stet). Floating-point code suggests where to look (src/relaxation.stet and src/guide.stet), but only exact arithmetic can rule a plan out (src/bound.stet).
 
@@ -75,4 +77,4 @@ These hold for every roster and list of teams, as they were read from the files,
 - The wording and layout of what's printed, the strokes' titles, and exit codes 2 and 3.
 - That the search finishes, promptly and without a crash. Indexes and overflow that aren't proved safe are checked as it runs, so a slip there would stop it with exit code 101.
 
-On small drawn clubs, the tests run the whole command and check every line that it prints, or its reason for refusing, against a separate model (src/model.tests and src/coach.tests). On clubs of 36 to 100, test/large.sh checks every line against the files, and that the total doesn't depend on the order of the rows. Five of those clubs are built so that their best total is known.
+On small drawn clubs, the tests run the whole command and check every line that it prints, or its reason for refusing, against a separate model (src/model.tests and src/coach.tests). On clubs of 36 to 100, test/large.sh checks every line against the files, and that the total doesn't depend on the order of the rows. Five of those clubs are built so that their best total is known. test/bunched.sh checks every line, under a time limit, for 121 clubs whose ages make the search hard.
