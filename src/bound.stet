@@ -3,7 +3,7 @@
 // Put a price on each swimmer, and let a lineup cost its time plus its swimmers' prices. A plan
 // pays each price at most once, so its time is at least its cost less the sum of all the prices.
 // And its cost is at least what the teams would pay if each took the cheapest lineup in its
-// bracket. That holds for any prices, so bad ones can make the search slow, but never wrong.
+// division. That holds for any prices, so bad ones can make the search slow, but never wrong.
 //
 // A quota can have a price too, which is taken off that of each swimmer in its group. If at least
 // five of them swim, then a plan pays less by at least five times that price.
@@ -22,14 +22,14 @@ pub type Price = Int where -max_price <= it <= max_price
 // A swimmer's price, less those of her quotas. Four of these and a time fit in an Int.
 type NetPrice = Int where -(1 << 60) <= it <= 1 << 60
 
-// `cheapest` has the cost of each bracket's cheapest lineup, and `floor` is the bound, in parts.
+// `cheapest` has the cost of each division's cheapest lineup, and `floor` is the bound, in parts.
 pub type Bound { prices: List<NetPrice>, cheapest: List<Int>, floor: Int }
 
 // The bound is true of this plan, whichever of its candidates is singled out.
 pub spec fn Bound.admits(self, plan: [Candidate]) -> Bool {
   @floor <= total(plan) * parts and every candidate in plan {
-    candidate.bracket < @cheapest.size
-      and @floor + priced(@prices, candidate) - @cheapest[candidate.bracket] <= total(plan) * parts
+    candidate.division < @cheapest.size
+      and @floor + priced(@prices, candidate) - @cheapest[candidate.division] <= total(plan) * parts
   }
 }
 
@@ -46,30 +46,30 @@ pub spec fn price_of(prices: [NetPrice], swimmer: u32) -> Int {
   if swimmer < prices.size { prices[swimmer] } else { 0 }
 }
 
-// Returns none if some team has no candidates. `bracket_of` has each team's bracket.
-pub fn Bound.of(branch: Branch, bracket_of: [u32], proposed: [Price]) -> Bound? {
+// Returns none if some team has no candidates. `division_of` has each team's division.
+pub fn Bound.of(branch: Branch, division_of: [u32], proposed: [Price]) -> Bound? {
   claim every plan: List<Candidate> {
-    if branch.holds(bracket_of, plan) { result is some(bound) and bound.admits(plan) }
+    if branch.holds(division_of, plan) { result is some(bound) and bound.admits(plan) }
   }
 
   (prices, most_paid) = fair_prices(branch, proposed)
-  var cheapest = List.filled(bracket_of.size, Int.max_value())
+  var cheapest = List.filled(division_of.size, Int.max_value())
   for at, candidate in branch.pool {
     invariant every seen in branch.pool[..at] {
-      seen.bracket < cheapest.size and cheapest[seen.bracket] <= priced(prices, seen)
+      seen.division < cheapest.size and cheapest[seen.division] <= priced(prices, seen)
     }
 
-    cheapest[candidate.bracket] = min(cheapest[candidate.bracket], cost(prices, candidate))
+    cheapest[candidate.division] = min(cheapest[candidate.division], cost(prices, candidate))
   }
 
-  if bracket_of.any(bracket => cheapest[bracket] == Int.max_value()) { return none }
-  floor = bracket_of.sum(bracket => cheapest[bracket]) - most_paid
+  if division_of.any(division => cheapest[division] == Int.max_value()) { return none }
+  floor = division_of.sum(division => cheapest[division]) - most_paid
 
   bound = Bound { prices, cheapest, floor }
   prove every plan: List<Candidate> {
-    if branch.holds(bracket_of, plan) { bound.admits(plan) }
+    if branch.holds(division_of, plan) { bound.admits(plan) }
   } by {
-    floor_is_a_bound(bound, most_paid, bracket_of, plan)
+    floor_is_a_bound(bound, most_paid, division_of, plan)
   }
 
   bound
@@ -88,9 +88,9 @@ fn fair_prices(branch: Branch, proposed: [Price]) -> (List<NetPrice>, Int) {
   })
 
   var most_paid = prices.sum()
-  prove every bracket_of: List<u32> {
+  prove every division_of: List<u32> {
     every plan: List<Candidate> {
-      if branch.holds(bracket_of, plan) { fees(prices, plan) <= most_paid }
+      if branch.holds(division_of, plan) { fees(prices, plan) <= most_paid }
     }
   } by {
     fees_are_paid_once(prices, plan)
@@ -132,10 +132,10 @@ pub fn Bound.might_beat(self, limit: Int) -> Bool { @floor <= (limit - 1) * part
 // Drops the candidates that can't be in a plan whose total is under `limit`.
 pub fn Bound.narrow(self, branch: Branch, limit: Int) -> Branch {
   claim every candidate in result.pool { branch.pool.has(candidate) }
-  claim every bracket_of: List<u32> {
+  claim every division_of: List<u32> {
     every plan: List<Candidate> {
-      if branch.holds(bracket_of, plan) and @admits(plan) and total(plan) < limit {
-        result.holds(bracket_of, plan)
+      if branch.holds(division_of, plan) and @admits(plan) and total(plan) < limit {
+        result.holds(division_of, plan)
       }
     }
   }
@@ -148,7 +148,7 @@ pub fn Bound.narrow(self, branch: Branch, limit: Int) -> Branch {
 }
 
 fn Bound.might_beat_with(self, limit: Int, candidate: Candidate) -> Bool {
-  @floor + (cost(@prices, candidate) - @cheapest[candidate.bracket]) <= (limit - 1) * parts
+  @floor + (cost(@prices, candidate) - @cheapest[candidate.division]) <= (limit - 1) * parts
 }
 
 fn cost(prices: [NetPrice], candidate: Candidate) -> Int {

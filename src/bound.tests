@@ -1,13 +1,13 @@
-// Two teams share a bracket. Swimmer 0 is in the two fastest lineups, and the best total is 210.
+// Two teams share a division. Swimmer 0 is in the two fastest lineups, and the best total is 210.
 const pool = [
-  Candidate { lineup: [0, 1, 2, 3], time: 100, bracket: 0 },
-  Candidate { lineup: [0, 5, 6, 7], time: 100, bracket: 0 },
-  Candidate { lineup: [4, 5, 6, 7], time: 110, bracket: 0 },
-  Candidate { lineup: [8, 5, 6, 7], time: 150, bracket: 0 },
+  Candidate { lineup: [0, 1, 2, 3], time: 100, division: 0 },
+  Candidate { lineup: [0, 5, 6, 7], time: 100, division: 0 },
+  Candidate { lineup: [4, 5, 6, 7], time: 110, division: 0 },
+  Candidate { lineup: [8, 5, 6, 7], time: 150, division: 0 },
 ]
 
-fn bound_at(prices: [Price], bracket_of: [u32] = [0, 0]) -> Bound? {
-  Bound.of(Branch { pool: copy pool[..], must_swim: List.filled(9, false) }, bracket_of, prices)
+fn bound_at(prices: [Price], division_of: [u32] = [0, 0]) -> Bound? {
+  Bound.of(Branch { pool: copy pool[..], must_swim: List.filled(9, false) }, division_of, prices)
 }
 
 test "without prices, each team is taken to get the fastest lineup" {

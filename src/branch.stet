@@ -6,15 +6,15 @@ import ./relay { all_different, share_a_swimmer, swims_in }
 
 pub data Branch { pool: List<Candidate>, must_swim: List<Bool>, quotas: List<Quota> = [] }
 
-// Each team has a candidate of its own bracket from the pool, and no two share a swimmer.
-pub spec fn is_plan_from(pool: [Candidate], bracket_of: [u32], plan: [Candidate]) -> Bool {
-  plan.size == bracket_of.size and starts_a_plan(pool, bracket_of, plan)
+// Each team has a candidate of its own division from the pool, and no two share a swimmer.
+pub spec fn is_plan_from(pool: [Candidate], division_of: [u32], plan: [Candidate]) -> Bool {
+  plan.size == division_of.size and starts_a_plan(pool, division_of, plan)
 }
 
-pub spec fn starts_a_plan(pool: [Candidate], bracket_of: [u32], plan: [Candidate]) -> Bool {
-  plan.size <= bracket_of.size
+pub spec fn starts_a_plan(pool: [Candidate], division_of: [u32], plan: [Candidate]) -> Bool {
+  plan.size <= division_of.size
     and (every team, candidate in plan {
-      pool.has(candidate) and candidate.bracket == bracket_of[team]
+      pool.has(candidate) and candidate.division == division_of[team]
     })
     and are_apart(plan)
 }
@@ -33,8 +33,8 @@ pub spec fn is_used(swimmer: Int, plan: [Candidate]) -> Bool {
 
 pub spec fn total(plan: [Candidate]) -> Int { plan.sum(candidate => Int(candidate.time)) }
 
-pub spec fn Branch.holds(self, bracket_of: [u32], plan: [Candidate]) -> Bool {
-  is_plan_from(@pool, bracket_of, plan)
+pub spec fn Branch.holds(self, division_of: [u32], plan: [Candidate]) -> Bool {
+  is_plan_from(@pool, division_of, plan)
     and (every candidate in plan { all_different(candidate.lineup) })
     and (every quota in @quotas { quota.is_met(plan) })
     and every swimmer, must in @must_swim {
@@ -44,8 +44,8 @@ pub spec fn Branch.holds(self, bracket_of: [u32], plan: [Candidate]) -> Bool {
 
 pub type Question = about(swimmer: u32, topic: Topic) | meets(Quota)
 
-// Does the swimmer swim at all, swim this stroke, swim in this bracket or swim with this teammate?
-pub type Topic = swims | stroke(Leg) | bracket(u32) | teammate(u32)
+// Does the swimmer swim at all, swim this stroke, swim in this division or swim with this teammate?
+pub type Topic = swims | stroke(Leg) | division(u32) | teammate(u32)
 pub type Leg = Int where 0 <= it < 4
 
 // Whether a plan that has this candidate could give this answer.
@@ -55,7 +55,7 @@ pub fn Question.allows(self, answer: Bool, candidate: Candidate) -> Bool {
   answer == match topic {
     :swims => true
     :stroke(stroke) => candidate.lineup[stroke] == swimmer
-    :bracket(bracket) => candidate.bracket == bracket
+    :division(division) => candidate.division == division
     :teammate(teammate) => candidate.has(teammate)
   }
 }
@@ -75,10 +75,10 @@ pub fn Branch.where_answer_is(self, question: Question, answer: Bool) -> Branch 
   claim every candidate in result.pool { @pool.has(candidate) }
 
   // No plan is lost: it's on the side of the answer that it gives.
-  claim every bracket_of: List<u32> {
+  claim every division_of: List<u32> {
     every plan: List<Candidate> {
-      if @holds(bracket_of, plan) and question.answer_of(plan) == answer {
-        result.holds(bracket_of, plan)
+      if @holds(division_of, plan) and question.answer_of(plan) == answer {
+        result.holds(division_of, plan)
       }
     }
   }

@@ -1,10 +1,10 @@
-const with_0 = Candidate { lineup: [0, 1, 2, 3], time: 100, bracket: 0 }
-const also_with_0 = Candidate { lineup: [4, 0, 2, 3], time: 100, bracket: 1 }
-const without_0 = Candidate { lineup: [4, 1, 2, 3], time: 100, bracket: 0 }
+const with_0 = Candidate { lineup: [0, 1, 2, 3], time: 100, division: 0 }
+const also_with_0 = Candidate { lineup: [4, 0, 2, 3], time: 100, division: 1 }
+const without_0 = Candidate { lineup: [4, 1, 2, 3], time: 100, division: 0 }
 const whole = Branch { pool: [with_0, also_with_0, without_0], must_swim: List.filled(5, false) }
 
 test "a question divides a swimmer's lineups, and leaves the others on both sides" {
-  question = Question.about(0, each(:stroke(0), :bracket(0), :teammate(1)))
+  question = Question.about(0, each(:stroke(0), :division(0), :teammate(1)))
   expect whole.where_answer_is(question, true)
     == Branch { pool: [with_0, without_0], must_swim: [true, false, false, false, false] }
   expect whole.where_answer_is(question, false)

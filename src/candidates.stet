@@ -1,13 +1,13 @@
 // Lists the lineups that the search chooses among. Four swimmers have the same age sum whoever
 // swims what, so only their fastest order is worth keeping.
 import ./relay {
-  Bracket, Lineup, Swimmer, age_sum, lineup_time, all_different, can_swim, hundredths,
+  Division, Lineup, Swimmer, age_sum, lineup_time, all_different, can_swim, hundredths,
   is_drawn_from, is_legal, years,
 }
 
-// `bracket` is a position in the list of brackets. A large roster has millions of these, so the
+// `division` is a position in the list of divisions. A large roster has millions of these, so the
 // fields are narrow.
-pub data Candidate { lineup: Lineup, time: u32, bracket: u32 }
+pub data Candidate { lineup: Lineup, time: u32, division: u32 }
 
 pub fn Candidate.has(self, swimmer: u32) -> Bool {
   @lineup[0] == swimmer or @lineup[1] == swimmer or @lineup[2] == swimmer or @lineup[3] == swimmer
@@ -18,27 +18,27 @@ pub fn Candidate.overlaps(self, other: Candidate) -> Bool {
 }
 
 // The candidate keeps the rules, and has the right time.
-pub spec fn Candidate.is_right(self, roster: [Swimmer], brackets: [Bracket]) -> Bool {
-  @bracket < brackets.size
-    and is_legal(roster, brackets[@bracket], @lineup)
+pub spec fn Candidate.is_right(self, roster: [Swimmer], divisions: [Division]) -> Bool {
+  @division < divisions.size
+    and is_legal(roster, divisions[@division], @lineup)
     and @time == hundredths(roster, @lineup)
 }
 
 // A plan loses nothing by taking the candidate in place of this lineup.
-pub spec fn Candidate.stands_for(self, roster: [Swimmer], bracket: Int, lineup: Lineup) -> Bool {
-  @bracket == bracket and is_drawn_from(@lineup, lineup) and @time <= hundredths(roster, lineup)
+pub spec fn Candidate.stands_for(self, roster: [Swimmer], division: Int, lineup: Lineup) -> Bool {
+  @division == division and is_drawn_from(@lineup, lineup) and @time <= hundredths(roster, lineup)
 }
 
-pub spec fn covers(pool: [Candidate], roster: [Swimmer], bracket: Int, lineup: Lineup) -> Bool {
-  any candidate in pool { candidate.stands_for(roster, bracket, lineup) }
+pub spec fn covers(pool: [Candidate], roster: [Swimmer], division: Int, lineup: Lineup) -> Bool {
+  any candidate in pool { candidate.stands_for(roster, division, lineup) }
 }
 
-// Returns a candidate for every four swimmers who can cover the strokes, in each bracket they fit.
-pub fn list(roster: [Swimmer], brackets: [Bracket]) -> List<Candidate> {
-  claim every candidate in result { candidate.is_right(roster, brackets) }
-  claim every at, bracket in brackets {
+// Returns a candidate for every four swimmers who can cover the strokes, in each division they fit.
+pub fn list(roster: [Swimmer], divisions: [Division]) -> List<Candidate> {
+  claim every candidate in result { candidate.is_right(roster, divisions) }
+  claim every at, division in divisions {
     every lineup: Lineup {
-      if is_legal(roster, bracket, lineup) { covers(result, roster, at, lineup) }
+      if is_legal(roster, division, lineup) { covers(result, roster, at, lineup) }
     }
   }
 
@@ -46,19 +46,19 @@ pub fn list(roster: [Swimmer], brackets: [Bracket]) -> List<Candidate> {
   size = u32(roster.size)
   for d in 0..size {
     // Each loop has covered the quartets that come before its position.
-    invariant is_complete_below(found, roster, brackets, 0, 0, 0, d)
+    invariant is_complete_below(found, roster, divisions, 0, 0, 0, d)
 
     for c in 0..d {
-      invariant is_complete_below(found, roster, brackets, 0, 0, c, d)
+      invariant is_complete_below(found, roster, divisions, 0, 0, c, d)
 
       for b in 0..c {
         // The prover can find this one, but it's a link in the same chain.
-        invariant is_complete_below(found, roster, brackets, 0, b, c, d)
+        invariant is_complete_below(found, roster, divisions, 0, b, c, d)
 
         for a in 0..b {
-          invariant is_complete_below(found, roster, brackets, a, b, c, d)
+          invariant is_complete_below(found, roster, divisions, a, b, c, d)
 
-          add_quartet(edit found, roster, brackets, [a, b, c, d])
+          add_quartet(edit found, roster, divisions, [a, b, c, d])
         }
       }
     }
@@ -71,16 +71,16 @@ pub fn list(roster: [Swimmer], brackets: [Bracket]) -> List<Candidate> {
 spec fn is_complete_below(
   pool: [Candidate],
   roster: [Swimmer],
-  brackets: [Bracket],
+  divisions: [Division],
   a: Int,
   b: Int,
   c: Int,
   d: Int,
 ) -> Bool {
-  (every candidate in pool { candidate.is_right(roster, brackets) })
-    and every at, bracket in brackets {
+  (every candidate in pool { candidate.is_right(roster, divisions) })
+    and every at, division in divisions {
       every lineup: Lineup {
-        if is_legal(roster, bracket, lineup) and comes_before(in_order(lineup), a, b, c, d) {
+        if is_legal(roster, division, lineup) and comes_before(in_order(lineup), a, b, c, d) {
           covers(pool, roster, at, lineup)
         }
       }
@@ -112,25 +112,25 @@ spec fn in_order(lineup: Lineup) -> Lineup {
 fn add_quartet(
   edit found: List<Candidate>,
   roster: [Swimmer],
-  brackets: [Bracket],
+  divisions: [Division],
   quartet: Lineup,
 ) {
   proved require all_different(quartet)
   claim (old found).is_prefix_of(found)
-  claim every at in old found.size..found.size { found[at].is_right(roster, brackets) }
-  claim every at, bracket in brackets {
+  claim every at in old found.size..found.size { found[at].is_right(roster, divisions) }
+  claim every at, division in divisions {
     every lineup: Lineup {
-      if is_legal(roster, bracket, lineup) and is_drawn_from(lineup, quartet) {
+      if is_legal(roster, division, lineup) and is_drawn_from(lineup, quartet) {
         covers(found, roster, at, lineup)
       }
     }
   }
 
   ages = age_sum(roster, quartet)
-  for at, bracket in brackets {
-    if bracket.lowest <= ages <= bracket.highest {
+  for at, division in divisions {
+    if division.bracket.lowest <= ages <= division.bracket.highest {
       (lineup, time) = fastest_order(roster, quartet) else return
-      found.push(Candidate { lineup, time: u32(time), bracket: u32(at) })
+      found.push(Candidate { lineup, time: u32(time), division: u32(at) })
     }
   }
 }

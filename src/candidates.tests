@@ -1,6 +1,7 @@
 import ./model { swimmer }
+import ./relay { Bracket }
 
-const any_age = Bracket { lowest: 0, highest: 600 }
+const any_age = Division { bracket: Bracket { lowest: 0, highest: 600 } }
 
 test "four swimmers are put in their fastest order, which needn't give anyone their best stroke" {
   roster = [
@@ -10,7 +11,7 @@ test "four swimmers are put in their fastest order, which needn't give anyone th
     swimmer(30, [none, none, 21, 50]),
   ]
 
-  expect list(roster, [any_age]) == [Candidate { lineup: [1, 0, 3, 2], time: 64, bracket: 0 }]
+  expect list(roster, [any_age]) == [Candidate { lineup: [1, 0, 3, 2], time: 64, division: 0 }]
 }
 
 test "four swimmers who can't cover the strokes are left out" {
@@ -25,8 +26,9 @@ test "a lineup is listed in each bracket that it fits, ends included" {
     Bracket { lowest: 121, highest: 159 },
   ]
 
-  found = list(List.filled(4, swimmer(30, [1, 1, 1, 1])), brackets)
-  expect found.map(candidate => candidate.bracket) == [1, 2]
+  found =
+    list(List.filled(4, swimmer(30, [1, 1, 1, 1])), brackets.map(bracket => Division { bracket }))
+  expect found.map(candidate => candidate.division) == [1, 2]
 }
 
 test "every four swimmers are listed once" {

@@ -80,7 +80,7 @@ fn stage(question: Question) -> Int {
   match question {
     :meets(_) => 0
     :about(_, :swims | :stroke(_)) => 1
-    :about(_, :bracket(_)) => 2
+    :about(_, :division(_)) => 2
     :about(_, :teammate(_)) => 3
   }
 }

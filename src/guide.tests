@@ -3,7 +3,7 @@ import ./model
 import ./quota { Quota }
 
 fn lineup(swimmers: [u32; 4], time: u32) -> Candidate {
-  Candidate { lineup: swimmers, time, bracket: 0 }
+  Candidate { lineup: swimmers, time, division: 0 }
 }
 
 fn solved(take pool: List<Candidate>) -> (Branch, Relaxation) {

@@ -22,7 +22,7 @@ pub spec fn Obstacle.is_true(self, roster: [Swimmer], teams: [Team]) -> Bool {
 }
 
 pub spec fn has_a_lineup(roster: [Swimmer], team: Team) -> Bool {
-  any lineup: Lineup { is_legal(roster, team.bracket, lineup) }
+  any lineup: Lineup { is_legal(roster, team.division(), lineup) }
 }
 
 // Returns the simplest obstacle. It doesn't search, so it returns `only_together` even if there's
@@ -57,5 +57,5 @@ pub fn find(roster: [Swimmer], teams: [Team]) -> Obstacle {
 fn can_fill(roster: [Swimmer], team: Team) -> Bool {
   claim result == has_a_lineup(roster, team)
 
-  not candidates.list(roster, [team.bracket]).is_empty()
+  not candidates.list(roster, [team.division()]).is_empty()
 }

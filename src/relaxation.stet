@@ -8,7 +8,7 @@ import ./candidates { Candidate }
 import ./quota { Quota }
 import ./simplex { Simplex }
 
-// There's a row for each swimmer, then one for each bracket, and then one for each quota. A row's
+// There's a row for each swimmer, then one for each division, and then one for each quota. A row's
 // spare column sits its swimmer out, leaves a team unfilled, or holds the room that its quota has
 // left. A lineup is `barred` once an answer has ruled it out, and so is a breach of a quota.
 type Column = spare(row: Int) | lineup(Candidate) | barred
@@ -34,11 +34,11 @@ pub const least_saving = 1e-3
 const least_amount = 1e-5
 
 // Every plan's total has to be under `ceiling`.
-pub fn Relaxation.new(swimmers: Size, bracket_of: [u32], ceiling: Int) -> Relaxation {
+pub fn Relaxation.new(swimmers: Size, division_of: [u32], ceiling: Int) -> Relaxation {
   var totals = List.filled(swimmers, 1.0)
-  for bracket in bracket_of {
-    totals.grow_to(swimmers + Int(bracket) + 1, 0.0)
-    totals[swimmers + Int(bracket)] += 1.0
+  for division in division_of {
+    totals.grow_to(swimmers + Int(division) + 1, 0.0)
+    totals[swimmers + Int(division)] += 1.0
   }
 
   Relaxation {
@@ -47,7 +47,7 @@ pub fn Relaxation.new(swimmers: Size, bracket_of: [u32], ceiling: Int) -> Relaxa
     swimmers,
     first_quota: totals.size,
     simplex: Simplex(totals),
-    seats: 4 * bracket_of.size,
+    seats: 4 * division_of.size,
     ceiling: F64(ceiling),
     penalty: 0.0,
   }
@@ -160,7 +160,7 @@ fn Relaxation.bring_in(edit self, column: Column, rows: [Int], cost: F64) -> Boo
 
 inline fn Relaxation.rows(self, candidate: Candidate) -> [Int; 5] {
   [a, b, c, d] = candidate.lineup
-  [Int(a), Int(b), Int(c), Int(d), @swimmers + Int(candidate.bracket)]
+  [Int(a), Int(b), Int(c), Int(d), @swimmers + Int(candidate.division)]
 }
 
 // Returns a price for each swimmer, and then one for each quota. Any prices are safe, so one that's
@@ -172,8 +172,8 @@ pub fn Relaxation.prices(self) -> List<Price> {
 }
 
 // Returns the lineups that are more than half used, if there's one for each team. Of two teams with
-// the same bracket, the earlier gets the faster lineup.
-pub fn Relaxation.rounded_plan(self, bracket_of: [u32]) -> List<Candidate>? {
+// the same division, the earlier gets the faster lineup.
+pub fn Relaxation.rounded_plan(self, division_of: [u32]) -> List<Candidate>? {
   var favored = List<Candidate>(), plan = List<Candidate>()
   for slot, column in @basis {
     if column is :lineup(candidate) and @simplex.amounts[slot] > 0.5 + least_amount {
@@ -182,8 +182,8 @@ pub fn Relaxation.rounded_plan(self, bracket_of: [u32]) -> List<Candidate>? {
   }
 
   favored.sort_by(candidate => candidate.time)
-  for bracket in bracket_of {
-    at = try favored.find_where(candidate => candidate.bracket == bracket)
+  for division in division_of {
+    at = try favored.find_where(candidate => candidate.division == division)
     plan.push(favored.remove(at))
   }
 
@@ -207,7 +207,7 @@ pub fn Relaxation.splits(self, branch: Branch) -> List<Split> {
     :lineup(candidate) = column else continue
     if not (least_amount < @simplex.amounts[slot] < 1.0 - least_amount) { continue }
     for stroke, swimmer in candidate.lineup {
-      for topic in [Topic.swims, :stroke(stroke), :bracket(candidate.bracket)] {
+      for topic in [Topic.swims, :stroke(stroke), :division(candidate.division)] {
         _ = asked.add((swimmer, topic))
       }
 

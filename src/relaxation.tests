@@ -1,7 +1,7 @@
 import ./bound { Bound }
 
 fn lineup(swimmers: [u32; 4], time: u32) -> Candidate {
-  Candidate { lineup: swimmers, time, bracket: 0 }
+  Candidate { lineup: swimmers, time, division: 0 }
 }
 
 fn two_teams(take pool: List<Candidate>) -> (Branch, Relaxation) {

@@ -21,6 +21,11 @@ pub data Bracket { lowest: Int, highest: Int }
 
 pub data Team { name: Text, bracket: Bracket }
 
+// All that a team asks of its four swimmers.
+pub data Division { bracket: Bracket }
+
+pub fn Team.division(self) -> Division { Division { bracket: @bracket } }
+
 // Who swims each stroke, by their positions in the roster. A plan has a lineup for each team.
 pub type Lineup = [u32; 4]
 
@@ -47,7 +52,7 @@ pub fn lineup_time(roster: [Swimmer], lineup: Lineup) -> Int? {
 // Every team has a legal lineup, and nobody is on two teams.
 pub spec fn keeps_the_rules(roster: [Swimmer], teams: [Team], plan: [Lineup]) -> Bool {
   plan.size == teams.size
-    and (every at, lineup in plan { is_legal(roster, teams[at].bracket, lineup) })
+    and (every at, lineup in plan { is_legal(roster, teams[at].division(), lineup) })
     and every later in 0..plan.size {
       every earlier in 0..later { not share_a_swimmer(plan[earlier], plan[later]) }
     }
@@ -85,8 +90,9 @@ pub spec fn all_different(lineup: Lineup) -> Bool {
   a != b and a != c and a != d and b != c and b != d and c != d
 }
 
-pub spec fn is_legal(roster: [Swimmer], bracket: Bracket, lineup: Lineup) -> Bool {
-  can_swim(roster, lineup) and bracket.lowest <= years(roster, lineup) <= bracket.highest
+pub spec fn is_legal(roster: [Swimmer], division: Division, lineup: Lineup) -> Bool {
+  can_swim(roster, lineup)
+    and division.bracket.lowest <= years(roster, lineup) <= division.bracket.highest
 }
 
 pub spec fn years(roster: [Swimmer], lineup: Lineup) -> Int {

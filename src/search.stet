@@ -4,7 +4,7 @@ import ./branch { Branch, is_plan_from, starts_a_plan, total }
 import ./candidates { Candidate, covers }
 import ./guide { Guide }
 import ./relaxation { Relaxation, Split }
-import ./relay { Bracket, Lineup, Swimmer, Team, is_legal, keeps_the_rules, total_time }
+import ./relay { Division, Lineup, Swimmer, Team, is_legal, keeps_the_rules, total_time }
 
 part proofs/search
 
@@ -27,64 +27,64 @@ pub fn best_plan(roster: [Swimmer], teams: [Team]) -> List<Lineup>? {
     return none
   }
 
-  (brackets, bracket_of) = shared_brackets(teams)
+  (divisions, division_of) = shared_divisions(teams)
   root = Branch {
-    pool: candidates.list(roster, brackets),
+    pool: candidates.list(roster, divisions),
     must_swim: List.filled(roster.size, false),
   }
 
-  best = best_in(root, bracket_of, Guide(roster))
+  best = best_in(root, division_of, Guide(roster))
   prove every rival: List<Lineup> {
     if keeps_the_rules(roster, teams, rival) {
       best is some(plan) and total(plan) <= total_time(roster, rival)
     }
   } by {
-    has_stand_ins(roster, teams, brackets, bracket_of, root, rival)
+    has_stand_ins(roster, teams, divisions, division_of, root, rival)
   }
 
   plan = try best
-  proof is_a_real_plan(roster, teams, brackets, bracket_of, root.pool, plan)
+  proof is_a_real_plan(roster, teams, divisions, division_of, root.pool, plan)
   plan.map(candidate => candidate.lineup)
 }
 
-// Teams with the same bracket share their candidates. Returns the different brackets, and which of
+// Teams in the same division share their candidates. Returns the different divisions, and which of
 // them each team has.
-fn shared_brackets(teams: [Team]) -> (List<Bracket>, List<u32>) {
-  claim gives_brackets(teams, result.0, result.1)
+fn shared_divisions(teams: [Team]) -> (List<Division>, List<u32>) {
+  claim gives_divisions(teams, result.0, result.1)
 
-  var brackets = List<Bracket>(), bracket_of = List<u32>()
+  var divisions = List<Division>(), division_of = List<u32>()
   for team in teams {
-    brackets.push_unique(team.bracket)
-    bracket_of.push(u32(brackets.find(team.bracket) else panic("it was just added")))
+    divisions.push_unique(team.division())
+    division_of.push(u32(divisions.find(team.division()) else panic("it was just added")))
   }
 
-  (brackets, bracket_of)
+  (divisions, division_of)
 }
 
 // Looks just above the lower bound first, where few candidates are in the running, and then
 // further and further up.
-fn best_in(root: Branch, bracket_of: [u32], take guide: Guide) -> List<Candidate>? {
-  claim if result is some(plan) { is_plan_from(root.pool, bracket_of, plan) }
+fn best_in(root: Branch, division_of: [u32], take guide: Guide) -> List<Candidate>? {
+  claim if result is some(plan) { is_plan_from(root.pool, division_of, plan) }
   claim every rival: List<Candidate> {
-    if root.holds(bracket_of, rival) { result is some(plan) and total(plan) <= total(rival) }
+    if root.holds(division_of, rival) { result is some(plan) and total(plan) <= total(rival) }
   }
 
   var slowest = 0
   for candidate in root.pool { slowest = max(slowest, Int(candidate.time)) }
-  ceiling = bracket_of.size * slowest + 1
+  ceiling = division_of.size * slowest + 1
   prove every rival: List<Candidate> {
-    if root.holds(bracket_of, rival) { total(rival) < ceiling }
+    if root.holds(division_of, rival) { total(rival) < ceiling }
   } by {
     sum_bounds(rival, candidate => Int(candidate.time), 0, slowest)
   }
 
-  var relaxation = Relaxation(root.must_swim.size, bracket_of, ceiling)
+  var relaxation = Relaxation(root.must_swim.size, division_of, ceiling)
   relaxation.solve(root)
-  bound = try Bound.of(root, bracket_of, relaxation.prices())
+  bound = try Bound.of(root, division_of, relaxation.prices())
 
-  var search = Search { bracket_of, limit: 0, guide }, margin = 1
+  var search = Search { division_of, limit: 0, guide }, margin = 1
   loop {
-    invariant search.best is none and search.bracket_of == bracket_of
+    invariant search.best is none and search.division_of == division_of
 
     limit = min(bound.lowest_total() + margin, ceiling)
     search.limit = limit
@@ -95,27 +95,27 @@ fn best_in(root: Branch, bracket_of: [u32], take guide: Guide) -> List<Candidate
 }
 
 // Only plans whose total is under `limit` are of interest. Each one that's found lowers it.
-type Search { bracket_of: List<u32>, limit: Int, best: List<Candidate>? = none, guide: Guide }
+type Search { division_of: List<u32>, limit: Int, best: List<Candidate>? = none, guide: Guide }
 
 // Nothing has changed since `before`, or a better plan has been found in the pool.
 spec fn Search.has_advanced(self, before: Search, pool: [Candidate]) -> Bool {
-  @bracket_of == before.bracket_of
+  @division_of == before.division_of
     and @limit <= before.limit
     and ((@limit == before.limit and @best == before.best)
-      or (@best is some(plan) and is_plan_from(pool, @bracket_of, plan) and total(plan) == @limit))
+      or (@best is some(plan) and is_plan_from(pool, @division_of, plan) and total(plan) == @limit))
 }
 
 fn Search.explore(edit self, branch: Branch, relaxation: Relaxation) {
   claim @has_advanced(old self, branch.pool)
   claim every rival: List<Candidate> {
-    if branch.holds(@bracket_of, rival) { @limit <= total(rival) }
+    if branch.holds(@division_of, rival) { @limit <= total(rival) }
   }
 
-  if relaxation.rounded_plan(@bracket_of) is some(plan) and @is_plan(branch.pool, plan) {
+  if relaxation.rounded_plan(@division_of) is some(plan) and @is_plan(branch.pool, plan) {
     @offer(plan)
   }
 
-  bound = Bound.of(branch, @bracket_of, relaxation.prices()) else return
+  bound = Bound.of(branch, @division_of, relaxation.prices()) else return
   if not bound.might_beat(@limit) { return }
   hopeful = bound.narrow(branch, @limit)
 
@@ -134,7 +134,7 @@ fn Search.explore_side(
 ) {
   claim @has_advanced(old self, branch.pool)
   claim every rival: List<Candidate> {
-    if branch.holds(@bracket_of, rival) and split.question.answer_of(rival) == answer {
+    if branch.holds(@division_of, rival) and split.question.answer_of(rival) == answer {
       @limit <= total(rival)
     }
   }
@@ -144,9 +144,9 @@ fn Search.explore_side(
 }
 
 fn Search.is_plan(self, pool: [Candidate], plan: [Candidate]) -> Bool {
-  claim if result { is_plan_from(pool, @bracket_of, plan) }
+  claim if result { is_plan_from(pool, @division_of, plan) }
 
-  if plan.size != @bracket_of.size { return false }
+  if plan.size != @division_of.size { return false }
   for at, candidate in plan {
     if not (pool.has(candidate) and @can_follow(plan[..at], candidate)) { return false }
   }
@@ -156,24 +156,24 @@ fn Search.is_plan(self, pool: [Candidate], plan: [Candidate]) -> Bool {
 
 // Whether the candidate suits the next team, after those in `chosen`.
 fn Search.can_follow(self, chosen: [Candidate], candidate: Candidate) -> Bool {
-  candidate.bracket == @bracket_of[chosen.size]
+  candidate.division == @division_of[chosen.size]
     and not chosen.any(other => other.overlaps(candidate))
 }
 
 // Tries every way to fill the teams that come after those in `chosen`.
 fn Search.try_all(edit self, pool: [Candidate], chosen: [Candidate]) {
-  proved require starts_a_plan(pool, @bracket_of, chosen)
+  proved require starts_a_plan(pool, @division_of, chosen)
   claim @has_advanced(old self, pool)
   claim every rival: List<Candidate> {
-    if is_plan_from(pool, @bracket_of, rival) and chosen.is_prefix_of(rival) {
+    if is_plan_from(pool, @division_of, rival) and chosen.is_prefix_of(rival) {
       @limit <= total(rival)
     }
   }
 
-  if chosen.size == @bracket_of.size { return @offer(chosen) }
+  if chosen.size == @division_of.size { return @offer(chosen) }
   for at, candidate in pool {
     invariant every rival: List<Candidate> {
-      if is_plan_from(pool, @bracket_of, rival)
+      if is_plan_from(pool, @division_of, rival)
           and chosen.is_prefix_of(rival)
           and pool[..at].has(rival[chosen.size]) {
         @limit <= total(rival)

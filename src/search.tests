@@ -61,9 +61,9 @@ test "agrees with the model on any seed" (seed: u64) {
 test "advice that's no use slows the search, but doesn't change its answer" {
   for seed in 0..60 {
     (roster, teams) = random_club(u64(seed), 9, 2)
-    pool = candidates.list(roster, teams.map(each => each.bracket))
+    pool = candidates.list(roster, teams.map(each => each.division()))
     unsolved = Relaxation(9, [0, 1], 1)
-    var search = Search { bracket_of: [0, 1], limit: 10_000_000, guide: Guide(roster) }
+    var search = Search { division_of: [0, 1], limit: 10_000_000, guide: Guide(roster) }
     search.explore(Branch { pool, must_swim: List.filled(9, false) }, unsolved)
     found = search.best.map(plan => checked_total(roster, teams, plan.map(each => each.lineup)))
     expect found == lowest_total(roster, teams)

@@ -1,12 +1,12 @@
 part of bound
 
-spec fn least_cost(cheapest: [Int], bracket_of: [u32]) -> Int {
-  bracket_of.sum(bracket => cheapest.get(Int(bracket)) else 0)
+spec fn least_cost(cheapest: [Int], division_of: [u32]) -> Int {
+  division_of.sum(division => cheapest.get(Int(division)) else 0)
 }
 
-proof fn floor_is_a_bound(bound: Bound, most_paid: Int, bracket_of: [u32], plan: [Candidate]) {
-  require bound.floor == least_cost(bound.cheapest, bracket_of) - most_paid
-  require costs_at_least(bound.prices, bound.cheapest, bracket_of, plan)
+proof fn floor_is_a_bound(bound: Bound, most_paid: Int, division_of: [u32], plan: [Candidate]) {
+  require bound.floor == least_cost(bound.cheapest, division_of) - most_paid
+  require costs_at_least(bound.prices, bound.cheapest, division_of, plan)
   require fees(bound.prices, plan) <= most_paid
   claim bound.admits(plan)
 }
@@ -14,13 +14,13 @@ proof fn floor_is_a_bound(bound: Bound, most_paid: Int, bracket_of: [u32], plan:
 spec fn costs_at_least(
   prices: [NetPrice],
   cheapest: [Int],
-  bracket_of: [u32],
+  division_of: [u32],
   plan: [Candidate],
 ) -> Bool {
-  plan.size == bracket_of.size and every team, candidate in plan {
-    candidate.bracket == bracket_of[team]
-      and candidate.bracket < cheapest.size
-      and cheapest[candidate.bracket] <= priced(prices, candidate)
+  plan.size == division_of.size and every team, candidate in plan {
+    candidate.division == division_of[team]
+      and candidate.division < cheapest.size
+      and cheapest[candidate.division] <= priced(prices, candidate)
   }
 }
 
@@ -29,9 +29,9 @@ spec fn fees(prices: [NetPrice], plan: [Candidate]) -> Int {
 }
 
 spec fn pays_at_most(branch: Branch, prices: [NetPrice], most_paid: Int) -> Bool {
-  every bracket_of: List<u32> {
+  every division_of: List<u32> {
     every plan: List<Candidate> {
-      if branch.holds(bracket_of, plan) { fees(prices, plan) <= most_paid }
+      if branch.holds(division_of, plan) { fees(prices, plan) <= most_paid }
     }
   }
 }

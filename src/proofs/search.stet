@@ -1,8 +1,8 @@
 part of search
 
-spec fn gives_brackets(teams: [Team], brackets: [Bracket], bracket_of: [u32]) -> Bool {
-  bracket_of.size == teams.size and every at, team in teams {
-    bracket_of[at] < brackets.size and brackets[bracket_of[at]] == team.bracket
+spec fn gives_divisions(teams: [Team], divisions: [Division], division_of: [u32]) -> Bool {
+  division_of.size == teams.size and every at, team in teams {
+    division_of[at] < divisions.size and divisions[division_of[at]] == team.division()
   }
 }
 
@@ -10,13 +10,13 @@ spec fn gives_brackets(teams: [Team], brackets: [Bracket], bracket_of: [u32]) ->
 proof fn is_a_real_plan(
   roster: [Swimmer],
   teams: [Team],
-  brackets: [Bracket],
-  bracket_of: [u32],
+  divisions: [Division],
+  division_of: [u32],
   pool: [Candidate],
   plan: [Candidate],
 ) {
-  require gives_brackets(teams, brackets, bracket_of), is_plan_from(pool, bracket_of, plan)
-  require every candidate in pool { candidate.is_right(roster, brackets) }
+  require gives_divisions(teams, divisions, division_of), is_plan_from(pool, division_of, plan)
+  require every candidate in pool { candidate.is_right(roster, divisions) }
   claim keeps_the_rules(roster, teams, plan.map(candidate => candidate.lineup))
   claim total_time(roster, plan.map(candidate => candidate.lineup)) == total(plan)
 }
@@ -25,35 +25,35 @@ proof fn is_a_real_plan(
 proof fn has_stand_ins(
   roster: [Swimmer],
   teams: [Team],
-  brackets: [Bracket],
-  bracket_of: [u32],
+  divisions: [Division],
+  division_of: [u32],
   root: Branch,
   rival: [Lineup],
 ) {
-  require gives_brackets(teams, brackets, bracket_of), keeps_the_rules(roster, teams, rival)
+  require gives_divisions(teams, divisions, division_of), keeps_the_rules(roster, teams, rival)
   require root.quotas.is_empty(), every must in root.must_swim { not must }
-  require every candidate in root.pool { candidate.is_right(roster, brackets) }
-  require every team, lineup in rival { covers(root.pool, roster, bracket_of[team], lineup) }
-  claim root.holds(bracket_of, stand_ins(root.pool, roster, bracket_of, rival))
-  claim total(stand_ins(root.pool, roster, bracket_of, rival)) <= total_time(roster, rival)
+  require every candidate in root.pool { candidate.is_right(roster, divisions) }
+  require every team, lineup in rival { covers(root.pool, roster, division_of[team], lineup) }
+  claim root.holds(division_of, stand_ins(root.pool, roster, division_of, rival))
+  claim total(stand_ins(root.pool, roster, division_of, rival)) <= total_time(roster, rival)
 }
 
 spec fn stand_ins(
   pool: [Candidate],
   roster: [Swimmer],
-  bracket_of: [u32],
+  division_of: [u32],
   rival: [Lineup],
 ) -> [Candidate] {
-  require rival.size <= bracket_of.size
-  require every team, lineup in rival { covers(pool, roster, bracket_of[team], lineup) }
+  require rival.size <= division_of.size
+  require every team, lineup in rival { covers(pool, roster, division_of[team], lineup) }
   claim result.size == rival.size and total(result) <= total_time(roster, rival)
   claim every team, candidate in result {
-    pool.has(candidate) and candidate.stands_for(roster, bracket_of[team], rival[team])
+    pool.has(candidate) and candidate.stands_for(roster, division_of[team], rival[team])
   }
 
   if rival.size == 0 { return [] }
   last = rival.size - 1
   found =
-    pool.first_where(each => each.stands_for(roster, bracket_of[last], rival[last])) else return []
-  stand_ins(pool, roster, bracket_of, rival[..last]) + [found]
+    pool.first_where(each => each.stands_for(roster, division_of[last], rival[last])) else return []
+  stand_ins(pool, roster, division_of, rival[..last]) + [found]
 }
