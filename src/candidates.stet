@@ -1,7 +1,7 @@
-// Lists the lineups that the search chooses among. Four swimmers have the same age sum whoever
-// swims what, so only their fastest order is worth keeping.
+// Lists the lineups that the search chooses among. Four swimmers have the same age sum and
+// category whoever swims what, so only their fastest order is worth keeping.
 import ./relay {
-  Division, Lineup, Swimmer, age_sum, lineup_time, all_different, can_swim, hundredths,
+  Division, Lineup, Swimmer, age_sum, category_of, lineup_time, all_different, can_swim, hundredths,
   is_drawn_from, is_legal, years,
 }
 
@@ -127,8 +127,9 @@ fn add_quartet(
   }
 
   ages = age_sum(roster, quartet)
+  category = category_of(roster, quartet)
   for at, division in divisions {
-    if division.bracket.lowest <= ages <= division.bracket.highest {
+    if division.takes(ages, category) {
       (lineup, time) = fastest_order(roster, quartet) else return
       found.push(Candidate { lineup, time: u32(time), division: u32(at) })
     }

@@ -1,22 +1,23 @@
-// A slow, plain version of SPEC.md, which calls none of the program's code, and clubs to try it on.
+// A slow, plain version of the rules, which calls none of the program's code, and clubs to try it
+// on.
 import random
 import ./clock { Time }
-import ./relay { Age, Bracket, Lineup, Swimmer, Team }
+import ./relay { Age, Bracket, Category, Lineup, Sex, Swimmer, Team }
 
-// Fills one seat at a time. For each set of swimmers used so far, and each age sum of the team
-// that's being filled, it keeps the lowest time.
+// Fills one seat at a time. For each set of swimmers used so far, and each age sum and count of men
+// and women on the team that's being filled, it keeps the lowest time.
 pub fn lowest_total(roster: [Swimmer], teams: [Team]) -> Int? {
-  var lowest = Map.of_pairs([((0, 0), 0)])
+  var lowest = Map.of_pairs([((0, Seated {}), 0)])
   for team in teams {
     for stroke in 0..4 {
-      var next = Map<(Int, Int), Int>()
-      for (used, ages), total in lowest {
+      var next = Map<(Int, Seated), Int>()
+      for (used, seated), total in lowest {
         for at, swimmer in roster {
           time = swimmer.times[stroke] else continue
           if (used & (1 << at)) != 0 { continue }
-          sum = ages + swimmer.age
-          if stroke == 3 and not (team.bracket.lowest <= sum <= team.bracket.highest) { continue }
-          key = (used | (1 << at), if stroke == 3 { 0 } else { sum })
+          joined = seated.joined_by(swimmer)
+          if stroke == 3 and not joined.may_enter(team) { continue }
+          key = (used | (1 << at), if stroke == 3 { Seated {} } else { joined })
           edit kept = next.get_or_insert(key, total + time)
           kept = min(kept, total + time)
         }
@@ -29,30 +30,48 @@ pub fn lowest_total(roster: [Swimmer], teams: [Team]) -> Int? {
   lowest.values().min()
 }
 
+type Seated { ages: Int = 0, men: Int = 0, women: Int = 0 }
+
+fn Seated.joined_by(self, swimmer: Swimmer) -> Seated {
+  Seated {
+    ages: @ages + swimmer.age,
+    men: @men + if swimmer.sex == :male { 1 } else { 0 },
+    women: @women + if swimmer.sex == :female { 1 } else { 0 },
+  }
+}
+
+fn Seated.may_enter(self, team: Team) -> Bool {
+  if @ages < team.bracket.lowest or @ages > team.bracket.highest { return false }
+  category = team.category else return true
+  (@men == 4 and category is :men | :choose)
+    or (@women == 4 and category is :women | :choose)
+    or (@men == 2 and @women == 2 and category is :mixed | :choose)
+}
+
 // Returns the plan's total time, and fails the test if the plan breaks a rule.
 pub fn checked_total(roster: [Swimmer], teams: [Team], plan: [Lineup]) -> Int {
   if plan.size != teams.size { panic("a team has no lineup") }
   var total = 0, used = Set<u32>()
   for at, team in teams {
-    var ages = 0
+    var seated = Seated {}
     for stroke, swimmer in plan[at] {
       if not used.add(swimmer) { panic("someone swims twice") }
       total += roster[swimmer].times[stroke] else panic("someone has no time for their stroke")
-      ages += roster[swimmer].age
+      seated = seated.joined_by(roster[swimmer])
     }
 
-    if ages < team.bracket.lowest or ages > team.bracket.highest { panic("outside the bracket") }
+    if not seated.may_enter(team) { panic("outside the bracket or the category") }
   }
 
   total
 }
 
-pub fn swimmer(age: Age, times: [Time?; 4], name: Str = "") -> Swimmer {
-  Swimmer { name, age, times }
+pub fn swimmer(age: Age, times: [Time?; 4], name: Str = "", sex: Sex? = none) -> Swimmer {
+  Swimmer { name, age, times, sex }
 }
 
-pub fn team(lowest: Int, highest: Int, name: Str = "") -> Team {
-  Team { name, bracket: Bracket { lowest, highest } }
+pub fn team(lowest: Int, highest: Int, name: Str = "", category: Category? = none) -> Team {
+  Team { name, bracket: Bracket { lowest, highest }, category }
 }
 
 // The seed also decides how often times tie or are missing, and how narrow the brackets are.
@@ -84,5 +103,28 @@ pub fn random_club(seed: u64, size: Size, team_count: Size) -> (List<Swimmer>, L
     }
   }
 
+  (roster, teams)
+}
+
+// The same club, with sexes, and a category for the first team and most others. The sexes of each
+// four swimmers usually suit the team whose bracket they fit, but then a few are changed.
+pub fn random_club_with_categories(
+  seed: u64,
+  size: Size,
+  team_count: Size,
+) -> (List<Swimmer>, List<Team>) {
+  var (roster, teams) = random_club(seed, size, team_count)
+  var rng = random.new(~seed)
+  for edit member in roster { member.sex = Sex.all[rng.below(3)] }
+  for at, edit team in teams {
+    if at > 0 and rng.below(5) == 0 { continue }
+    kind = rng.below(3)
+    team.category = if rng.below(2) == 0 { :choose } else { Category.all[kind] }
+    for seat in 0..4 {
+      roster[4 * at + seat].sex = if seat < [4, 0, 2][kind] { :male } else { :female }
+    }
+  }
+
+  for _ in 0..rng.below(3) { roster[rng.below(size)].sex = Sex.all[rng.below(3)] }
   (roster, teams)
 }

@@ -14,17 +14,24 @@ pub table Stroke | title: Str {
 pub const max_age = 150
 pub type Age = Int where 0 <= it <= max_age
 
-pub data Swimmer { name: Text, age: Age, times: [Time?; 4] }
+pub type Sex = male | female | neither
+
+// Sexes are only known if some team has a category.
+pub data Swimmer { name: Text, age: Age, times: [Time?; 4], sex: Sex? = none }
 
 // The lowest and highest sums of ages that a team may have.
 pub data Bracket { lowest: Int, highest: Int }
 
-pub data Team { name: Text, bracket: Bracket }
+// `choose` is any one of the others.
+pub type Category = men | women | mixed | choose
+
+// A team with no category takes any four swimmers.
+pub data Team { name: Text, bracket: Bracket, category: Category? = none }
 
 // All that a team asks of its four swimmers.
-pub data Division { bracket: Bracket }
+pub data Division { bracket: Bracket, category: Category? = none }
 
-pub fn Team.division(self) -> Division { Division { bracket: @bracket } }
+pub fn Team.division(self) -> Division { Division { bracket: @bracket, category: @category } }
 
 // Who swims each stroke, by their positions in the roster. A plan has a lineup for each team.
 pub type Lineup = [u32; 4]
@@ -45,6 +52,34 @@ pub fn lineup_time(roster: [Swimmer], lineup: Lineup) -> Int? {
   fly = try roster[lineup[2]].times[2]
   free = try roster[lineup[3]].times[3]
   back + breast + fly + free
+}
+
+pub fn head_count(roster: [Swimmer], lineup: Lineup, sex: Sex) -> Int {
+  claim result == of_sex(roster, lineup, sex)
+
+  lineup.count(swimmer => roster[swimmer].sex == sex)
+}
+
+// Returns the one of men, women and mixed that these four can be entered as, if any.
+pub fn category_of(roster: [Swimmer], lineup: Lineup) -> Category? {
+  claim (result is not none) == suits(roster, :choose, lineup)
+  claim if result is some(category) { category != :choose and suits(roster, category, lineup) }
+
+  match (head_count(roster, lineup, :male), head_count(roster, lineup, :female)) {
+    (4, 0) => :men
+    (0, 4) => :women
+    (2, 2) => :mixed
+    else => none
+  }
+}
+
+// Whether it takes four swimmers who have this age sum, and can be entered in this category.
+pub fn Division.takes(self, ages: Int, category: Category?) -> Bool {
+  @bracket.lowest <= ages <= @bracket.highest and match @category {
+    none => true
+    some(:choose) => category is not none
+    some(wanted) => category == wanted
+  }
 }
 
 // The rules, as the proofs state them.
@@ -93,6 +128,28 @@ pub spec fn all_different(lineup: Lineup) -> Bool {
 pub spec fn is_legal(roster: [Swimmer], division: Division, lineup: Lineup) -> Bool {
   can_swim(roster, lineup)
     and division.bracket.lowest <= years(roster, lineup) <= division.bracket.highest
+    and if division.category is some(category) { suits(roster, category, lineup) }
+}
+
+pub spec fn suits(roster: [Swimmer], category: Category, lineup: Lineup) -> Bool {
+  men = of_sex(roster, lineup, :male)
+  women = of_sex(roster, lineup, :female)
+  match category {
+    :men => men == 4
+    :women => women == 4
+    :mixed => men == 2 and women == 2
+    :choose => men == 4 or women == 4 or (men == 2 and women == 2)
+  }
+}
+
+// How many of the four are of this sex.
+pub spec fn of_sex(roster: [Swimmer], lineup: Lineup, sex: Sex) -> Int {
+  [a, b, c, d] = lineup
+  one_if(roster, a, sex) + one_if(roster, b, sex) + one_if(roster, c, sex) + one_if(roster, d, sex)
+}
+
+pub spec fn one_if(roster: [Swimmer], swimmer: u32, sex: Sex) -> Int {
+  if swimmer < roster.size and roster[swimmer].sex == sex { 1 } else { 0 }
 }
 
 pub spec fn years(roster: [Swimmer], lineup: Lineup) -> Int {

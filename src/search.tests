@@ -1,7 +1,10 @@
 import graph
 import random
 import ./clock { Time }
-import ./model { checked_total, lowest_total, random_club, swimmer, team }
+import ./relay { Category, Sex }
+import ./model {
+  checked_total, lowest_total, random_club, random_club_with_categories, swimmer, team,
+}
 
 fn best_total(roster: [Swimmer], teams: [Team]) -> Int? {
   checked_total(roster, teams, try best_plan(roster, teams))
@@ -50,6 +53,47 @@ test "agrees with the model, on clubs that can and can't fill their teams" {
   }
 
   expect clubs / 4 < filled < clubs
+}
+
+test "agrees with the model, on clubs with categories" {
+  set_time_limit(120s)
+  (size, team_count, clubs) = each((7, 1, 100), (8, 2, 200), (11, 2, 100), (12, 3, 60), (14, 3, 20))
+  var filled = 0
+  for seed in 0..clubs {
+    (roster, teams) = random_club_with_categories(u64(seed), size, team_count)
+    expected = lowest_total(roster, teams)
+    expect best_total(roster, teams) == expected
+    if expected is not none { filled += 1 }
+  }
+
+  expect clubs / 8 < filled < clubs
+}
+
+test "a category takes just the mixes of sexes that it should" {
+  (men, women) = (each(0..=4), each(0..=4))
+  if men + women > 4 { return }
+  roster = List.filled_by(4, at => {
+    sex: Sex = if at < men { :male } else if at < men + women { :female } else { :neither }
+    swimmer(30, [1, 1, 1, 1], sex: sex)
+  })
+
+  filled = Category.all.filter(kind => best_plan(roster, [team(0, 600, "", kind)]) is not none)
+  expect filled.map(kind => kind.name).join(" ") == match (men, women) {
+    (4, 0) => "men choose"
+    (0, 4) => "women choose"
+    (2, 2) => "mixed choose"
+    else => ""
+  }
+
+  expect best_total(roster, [team(0, 600)]) == 4
+}
+
+test "a team that may choose leaves the faster men to a team that can't" {
+  men = List.filled(4, swimmer(30, [10, 10, 10, 10], sex: :male))
+  women = List.filled(4, swimmer(30, [20, 20, 20, 20], sex: :female))
+  teams = [team(120, 120, category: :choose), team(120, 120, category: :men)]
+  expect best_total(men + women, teams[..1]) == 40
+  expect best_total(men + women, teams) == 120
 }
 
 test "agrees with the model on any seed" (seed: u64) {
