@@ -43,7 +43,11 @@ pub fn checked_total(roster: [Swimmer], teams: [Team], printout: Str) -> Int {
   total = model.checked_total(roster, teams, plan)
 
   var expected = List<Text>()
-  for at, team in teams { expected.append(entry_card(roster, team, plan[at])) }
+  shows_sex = teams.any(team => team.category is not none)
+  for at, team in teams {
+    expected.append(entry_card(roster, team, plan[at], shows_sex))
+  }
+
   expect lines == expected + ["Total time: {written(total)}"]
   total
 }
@@ -59,12 +63,15 @@ fn named_lineup(roster: [Swimmer], lines: [Text]) -> Lineup {
   lineup
 }
 
-fn entry_card(roster: [Swimmer], team: Team, lineup: Lineup) -> List<Text> {
-  var lines: List<Text> = [heading(team)], ages = 0, total = 0
+fn entry_card(roster: [Swimmer], team: Team, lineup: Lineup, shows_sex: Bool) -> List<Text> {
+  men = lineup.count(at => roster[at].sex == :male)
+  chosen = if men == 4 { "men" } else if men == 0 { "women" } else { "mixed" }
+  var lines: List<Text> = [heading(team, chosen)], ages = 0, total = 0
   for stroke, at in lineup {
     swimmer = roster[at]
     time = swimmer.times[stroke] else panic("the model has checked the plan")
-    lines.push("{strokes[stroke]} {swimmer.name} {swimmer.age} {written(time)}")
+    sex: Text = if shows_sex { " {spellings(swimmer)[0]}" } else { "" }
+    lines.push("{strokes[stroke]} {swimmer.name}{sex} {swimmer.age} {written(time)}")
     ages += swimmer.age
     total += time
   }
@@ -87,14 +94,26 @@ pub fn reason(roster: [Swimmer], teams: [Team]) -> Text {
   }
 
   if teams.first_where(team => model.lowest_total(roster, [copy team]) is none) is some(team) {
-    return "no four swimmers can cover the strokes for {heading(team)}"
+    return "no four swimmers can cover the strokes for {heading(team, "men, women or mixed")}"
   }
 
   "each could be on its own, but not all at once"
 }
 
-fn heading(team: Team) -> Text {
-  "{team.name} (age sum {team.bracket.lowest} to {team.bracket.highest})"
+fn heading(team: Team, if_choose: Str) -> Text {
+  bracket = "age sum {team.bracket.lowest} to {team.bracket.highest}"
+  category = team.category else return "{team.name} ({bracket})"
+  "{team.name} ({if category == :choose { if_choose } else { category.name }}, {bracket})"
+}
+
+// The ways to type a swimmer's sex. The first is how it's printed.
+fn spellings(swimmer: Swimmer) -> List<Text> {
+  match swimmer.sex {
+    some(:male) => ["M", "m", "male", "MALE"]
+    some(:female) => ["F", "f", "female", "Female"]
+    some(:neither) => ["X", "x"]
+    none => ["", "?", "M"]
+  }
 }
 
 fn written(time: Int) -> Text {

@@ -14,7 +14,11 @@ pub table Stroke | title: Str {
 pub const max_age = 150
 pub type Age = Int where 0 <= it <= max_age
 
-pub type Sex = male | female | neither
+pub table Sex | letter: Str {
+  male        | "M"
+  female      | "F"
+  neither     | "X"
+}
 
 // Sexes are only known if some team has a category.
 pub data Swimmer { name: Text, age: Age, times: [Time?; 4], sex: Sex? = none }
@@ -27,6 +31,8 @@ pub type Category = men | women | mixed | choose
 
 // A team with no category takes any four swimmers.
 pub data Team { name: Text, bracket: Bracket, category: Category? = none }
+
+pub fn has_categories(teams: [Team]) -> Bool { teams.any(team => team.category is not none) }
 
 // All that a team asks of its four swimmers.
 pub data Division { bracket: Bracket, category: Category? = none }

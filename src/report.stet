@@ -3,31 +3,72 @@ import unicode
 import ./clock
 import ./obstacle
 import ./relay {
-  Lineup, Stroke, Swimmer, Team, age_sum, lineup_time, can_be_filled, hundredths, keeps_the_rules,
-  leg, total_time, years,
+  Category, Lineup, Stroke, Swimmer, Team, age_sum, category_of, has_categories, is_legal, suits,
+  lineup_time, can_be_filled, hundredths, keeps_the_rules, leg, total_time, years,
 }
 
 pub fn lineups(roster: [Swimmer], teams: [Team], plan: [Lineup]) -> Text {
   proved require keeps_the_rules(roster, teams, plan)
   claim result
-    == range_list(0, teams.size).flat_map(at => card(roster, teams[at], plan[at]).bytes)
+    == range_list(0, teams.size).flat_map(at => card(roster, teams, at, plan[at]).bytes)
       + "Total time: {clock.format(total_time(roster, plan))}\n"
 
   var text = "", total = 0
-  for at, team in teams {
+  for at in 0..teams.size {
     invariant total == total_time(roster, plan[..at])
     invariant text
-      == range_list(0, at).flat_map(each => card(roster, teams[each], plan[each]).bytes)
+      == range_list(0, at).flat_map(each => card(roster, teams, each, plan[each]).bytes)
 
-    text.add(card(roster, team, plan[at]))
+    text.add(card(roster, teams, at, plan[at]))
     total += time_of(roster, plan[at])
   }
 
   text + "Total time: {clock.format(total)}\n"
 }
 
-fn card(roster: [Swimmer], team: Team, lineup: Lineup) -> Text {
-  "{heading(team)}\n{unicode.format_table(rows(roster, lineup), [:left, :left, :right, :right])}\n"
+fn card(roster: [Swimmer], teams: [Team], at: Int, lineup: Lineup) -> Text {
+  cells = rows(roster, lineup)
+  body = if has_categories(teams) {
+    unicode.format_table(with_sexes(cells, roster, lineup), [:left, :left, :left, :right, :right])
+  } else {
+    unicode.format_table(cells, [:left, :left, :right, :right])
+  }
+
+  "{heading(teams[at], entered_as(roster, teams[at], lineup))}\n{body}\n"
+}
+
+// The category that goes in a card's heading.
+fn entered_as(roster: [Swimmer], team: Team, lineup: Lineup) -> Category? {
+  claim if is_legal(roster, team.division(), lineup) {
+    if team.category == :choose {
+      result is some(chosen) and chosen != :choose and suits(roster, chosen, lineup)
+    } else {
+      result == team.category
+    }
+  }
+
+  if team.category == :choose { category_of(roster, lineup) } else { team.category }
+}
+
+// Puts each swimmer's sex after their name.
+fn with_sexes(take cells: List<List<Text>>, roster: [Swimmer], lineup: Lineup) -> List<List<Text>> {
+  require cells.size == 5
+  claim result.size == 5 and is_added_to((old cells)[4], result[4], "")
+  claim every at in 0..4 {
+    roster[lineup[at]].sex is some(sex) and is_added_to((old cells)[at], result[at], sex.letter)
+  }
+
+  for at, swimmer in lineup {
+    sex = roster[swimmer].sex else panic("sexes are read if any team has a category")
+    cells[at].insert(2, sex.letter)
+  }
+
+  cells[4].insert(2, "")
+  cells
+}
+
+spec fn is_added_to(before: [Text], row: [Text], sex: Str) -> Bool {
+  row.size > 2 and row[2] == sex and row[..2] + row[3..] == before
 }
 
 // The cells of one team's table: a row for each stroke, and then their sums.
@@ -77,13 +118,20 @@ fn reason(roster: [Swimmer], teams: [Team]) -> Text {
       swimmers = needed.with_noun("swimmer", "swimmers")
       "it takes {swimmers} with a {stroke.title.lower_ascii()} time, and the roster has {able}"
     }
-    :no_lineup(team) => "no four swimmers can cover the strokes for {heading(teams[team])}"
+    :no_lineup(team) =>
+      "no four swimmers can cover the strokes for {heading(teams[team], teams[team].category)}"
     :only_together => "each could be on its own, but not all at once"
   }
 }
 
-fn heading(team: Team) -> Text {
+fn heading(team: Team, category: Category?) -> Text {
   // A table of one cell makes the name safe to show, in the same way as a swimmer's.
   name = unicode.format_table([[team.name]], []).trim_suffix("\n")
-  "{name} (age sum {team.bracket.lowest} to {team.bracket.highest})"
+  kind: Text = match category {
+    none => ""
+    some(:choose) => "men, women or mixed, "
+    some(one) => "{one.name}, "
+  }
+
+  "{name} ({kind}age sum {team.bracket.lowest} to {team.bracket.highest})"
 }

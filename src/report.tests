@@ -1,5 +1,6 @@
 import ./coach
-import ./model { lowest_total, random_club, swimmer, team }
+import ./model { lowest_total, random_club, random_club_with_categories, swimmer, team }
+import ./search
 
 // A club of 30-year-olds, of whom only `able` have a time for the stroke.
 fn club_short_of(stroke: Stroke, size: Size, able: Int) -> List<Swimmer> {
@@ -41,4 +42,19 @@ test "gives the model's reason, on clubs that need every kind" {
   }
 
   expect kinds.keys().sorted() == ["each could", "it takes 2", "it takes 8", "no four sw"]
+}
+
+test "the cards give each category and sex, on clubs that need every heading" {
+  set_time_limit(120s)
+  var headings = Set<(Category?, Text)>()
+  for seed in 0..200 {
+    (roster, teams) = random_club_with_categories(u64(seed), 9, 2)
+    plan = search.best_plan(roster, teams) else continue
+    printout = lineups(roster, teams, plan)
+    expect coach.checked_total(roster, teams, printout) == model.checked_total(roster, teams, plan)
+    _ = headings.add((teams[1].category, printout.lines()[7].first_bytes(7)))
+  }
+
+  // There's one for each of men, women, mixed and no category, and three for `choose`.
+  expect headings.size == 7
 }
