@@ -2,7 +2,7 @@
 // model, it calls none of the program's code.
 import random
 import ./model
-import ./relay { Lineup, Swimmer, Team }
+import ./relay { Lineup, Sex, Swimmer, Team }
 
 const strokes: List<Text> = ["Backstroke", "Breaststroke", "Butterfly", "Freestyle"]
 
@@ -86,11 +86,37 @@ pub fn reason(roster: [Swimmer], teams: [Team]) -> Text {
     return "it takes {seats} swimmers, and the roster has {roster.size}"
   }
 
+  sexes = [(Sex.male, "man", "men"), (Sex.female, "woman", "women")]
+  for (sex, _, plural) in sexes {
+    var needed = 0
+    for team in teams {
+      category = team.category else continue
+      if category.name == plural { needed += 4 }
+      if category == :mixed { needed += 2 }
+    }
+
+    listed = roster.filter(swimmer => swimmer.sex == sex).size
+    if needed > listed {
+      return "it takes {needed} {plural}, and the roster has {listed}"
+    }
+  }
+
   for stroke, title in strokes {
     able = roster.filter_map(swimmer => swimmer.times[stroke]).size
     if able >= teams.size { continue }
     needed = if teams.size == 1 { "1 swimmer" } else { "{teams.size} swimmers" }
     return "it takes {needed} with a {title.lower_ascii()} time, and the roster has {able}"
+  }
+
+  for (sex, singular, plural) in sexes {
+    count = teams.count(team => team.category is some(category) and category.name == plural)
+    for stroke, title in strokes {
+      able =
+        roster.filter(swimmer => swimmer.sex == sex).filter_map(each => each.times[stroke]).size
+      if able >= count { continue }
+      needed = "{count} {if count == 1 { singular } else { plural }}"
+      return "it takes {needed} with a {title.lower_ascii()} time, and the roster has {able}"
+    }
   }
 
   if teams.first_where(team => model.lowest_total(roster, [copy team]) is none) is some(team) {

@@ -126,5 +126,14 @@ pub fn random_club_with_categories(
   }
 
   for _ in 0..rng.below(3) { roster[rng.below(size)].sex = Sex.all[rng.below(3)] }
+
+  // Now and then, nobody of one sex swims some stroke.
+  if rng.below(6) == 0 {
+    (sex, stroke) = (Sex.all[rng.below(2)], rng.below(4))
+    for edit member in roster {
+      if member.sex == sex { member.times[stroke] = none }
+    }
+  }
+
   (roster, teams)
 }

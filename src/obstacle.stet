@@ -1,11 +1,21 @@
 // Works out why the teams can't all be filled.
 import ./candidates
-import ./relay { Lineup, Stroke, Swimmer, Team, is_legal, keeps_the_rules, with_a_time }
+import ./relay {
+  Category, Lineup, Sex, Stroke, Swimmer, Team, is_legal, keeps_the_rules, with_a_time,
+}
+
+// The sexes that a category can call for, and the category that takes four of each.
+pub table Side | sex: Sex | category: Category | one: Str {
+  men          | :male    | :men               | "man"
+  women        | :female  | :women             | "woman"
+}
 
 // `no_lineup` holds a position in the list of teams.
 pub type Obstacle =
   | few_swimmers(needed: Int, listed: Int)
+  | few_of_side(side: Side, needed: Int, listed: Int)
   | few_for_stroke(stroke: Stroke, needed: Int, able: Int)
+  | few_of_side_for_stroke(side: Side, stroke: Stroke, needed: Int, able: Int)
   | no_lineup(team: Int)
   | only_together
 
@@ -14,11 +24,30 @@ pub spec fn Obstacle.is_true(self, roster: [Swimmer], teams: [Team]) -> Bool {
   match self {
     :few_swimmers(needed, listed) =>
       needed == 4 * teams.size and listed == roster.size and listed < needed
+    :few_of_side(side, needed, listed) =>
+      needed == seats_for(teams, side) and listed == members(roster, side.sex) and listed < needed
     :few_for_stroke(stroke, needed, able) =>
       needed == teams.size and able == with_a_time(roster, stroke) and able < needed
+    :few_of_side_for_stroke(side, stroke, needed, able) => needed == teams_of(teams, side.category)
+      and able == members_with_a_time(roster, side.sex, stroke)
+      and able < needed
     :no_lineup(team) => 0 <= team < teams.size and not has_a_lineup(roster, teams[team])
     :only_together => every team in teams { has_a_lineup(roster, team) }
   }
+}
+
+spec fn seats_for(teams: [Team], side: Side) -> Int {
+  4 * teams_of(teams, side.category) + 2 * teams_of(teams, :mixed)
+}
+
+spec fn teams_of(teams: [Team], category: Category) -> Int {
+  teams.count(team => team.category == category)
+}
+
+spec fn members(roster: [Swimmer], sex: Sex) -> Int { roster.count(swimmer => swimmer.sex == sex) }
+
+spec fn members_with_a_time(roster: [Swimmer], sex: Sex, stroke: Stroke) -> Int {
+  roster.count(swimmer => swimmer.sex == sex and swimmer.times[Int(stroke)] is not none)
 }
 
 pub spec fn has_a_lineup(roster: [Swimmer], team: Team) -> Bool {
@@ -42,9 +71,23 @@ pub fn find(roster: [Swimmer], teams: [Team]) -> Obstacle {
 
   if roster.size < 4 * teams.size { return :few_swimmers(4 * teams.size, roster.size) }
 
+  for side in Side.all {
+    needed = 4 * entered(teams, side.category) + 2 * entered(teams, :mixed)
+    listed = roster.count(swimmer => swimmer.sex == side.sex)
+    if listed < needed { return :few_of_side(side, needed, listed) }
+  }
+
   for stroke in Stroke.all {
     able = roster.count(swimmer => swimmer.times[Int(stroke)] is not none)
     if able < teams.size { return :few_for_stroke(stroke, teams.size, able) }
+  }
+
+  for side in Side.all {
+    needed = entered(teams, side.category)
+    for stroke in Stroke.all {
+      able = roster.count(each => each.sex == side.sex and each.times[Int(stroke)] is not none)
+      if able < needed { return :few_of_side_for_stroke(side, stroke, needed, able) }
+    }
   }
 
   for at, team in teams {
@@ -52,6 +95,10 @@ pub fn find(roster: [Swimmer], teams: [Team]) -> Obstacle {
   }
 
   :only_together
+}
+
+fn entered(teams: [Team], category: Category) -> Int {
+  teams.count(team => team.category == category)
 }
 
 fn can_fill(roster: [Swimmer], team: Team) -> Bool {

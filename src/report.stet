@@ -114,14 +114,20 @@ pub fn no_plan(roster: [Swimmer], teams: [Team]) -> Text {
 fn reason(roster: [Swimmer], teams: [Team]) -> Text {
   match obstacle.find(roster, teams) {
     :few_swimmers(needed, listed) => "it takes {needed} swimmers, and the roster has {listed}"
-    :few_for_stroke(stroke, needed, able) => {
-      swimmers = needed.with_noun("swimmer", "swimmers")
-      "it takes {swimmers} with a {stroke.title.lower_ascii()} time, and the roster has {able}"
-    }
+    :few_of_side(side, needed, listed) =>
+      "it takes {needed} {side.name}, and the roster has {listed}"
+    :few_for_stroke(stroke, needed, able) =>
+      few_for(stroke, needed.with_noun("swimmer", "swimmers"), able)
+    :few_of_side_for_stroke(side, stroke, needed, able) =>
+      few_for(stroke, needed.with_noun(side.one, side.name), able)
     :no_lineup(team) =>
       "no four swimmers can cover the strokes for {heading(teams[team], teams[team].category)}"
     :only_together => "each could be on its own, but not all at once"
   }
+}
+
+fn few_for(stroke: Stroke, needed: Str, able: Int) -> Text {
+  "it takes {needed} with a {stroke.title.lower_ascii()} time, and the roster has {able}"
 }
 
 fn heading(team: Team, category: Category?) -> Text {

@@ -1,5 +1,6 @@
 import ./coach
 import ./model { lowest_total, random_club, random_club_with_categories, swimmer, team }
+import ./relay { Sex }
 import ./search
 
 // A club of 30-year-olds, of whom only `able` have a time for the stroke.
@@ -57,4 +58,67 @@ test "the cards give each category and sex, on clubs that need every heading" {
 
   // There's one for each of men, women, mixed and no category, and three for `choose`.
   expect headings.size == 7
+}
+
+// `sexes` has a letter for each swimmer. They're all 30, and swim every stroke.
+fn club_of(sexes: Str) -> List<Swimmer> {
+  sexes.char_list().map(letter => {
+    sex = Sex.all.first_where(each => each.letter == "{letter}") else panic("that's not a sex")
+    swimmer(30, [1, 1, 1, 1], sex: sex)
+  })
+}
+
+fn teams_in(categories: [Category?]) -> List<Team> {
+  categories.map(category => team(0, 600, "A", category))
+}
+
+test "too few men are blamed before too few women, and only the seats that need them count" {
+  teams = teams_in([:women, :mixed, :choose, none, :men])
+  others = "X".repeat(10)
+  expect reason(club_of("MMMMMFFFF{others}"), teams)
+    == "it takes 20 swimmers, and the roster has 19"
+  expect reason(club_of("MMMMMFFFFF{others}"), teams) == "it takes 6 men, and the roster has 5"
+  expect reason(club_of("MMMMMMFFFFF{others}"), teams) == "it takes 6 women, and the roster has 5"
+  expect reason(club_of("MMMMMMFFFFFF{others}"), teams)
+    == "each could be on its own, but not all at once"
+}
+
+test "a stroke is blamed for everyone, then for the men, and then for the women" {
+  var roster = club_of("MMMMFFFFX")
+  teams = teams_in([:women, :men])
+  for edit woman in roster[4..8] { woman.times = [1, none, none, 1] }
+  expect reason(roster, teams) == "it takes 1 woman with a breaststroke time, and the roster has 0"
+
+  for edit man in roster[..4] { man.times[3] = none }
+  expect reason(roster, teams) == "it takes 1 man with a freestyle time, and the roster has 0"
+
+  for edit man in roster[..4] { man.times[2] = none }
+  expect reason(roster, teams) == "it takes 2 swimmers with a butterfly time, and the roster has 1"
+
+  roster[0].sex = :neither
+  expect reason(roster, teams) == "it takes 4 men, and the roster has 3"
+}
+
+test "a team that no four swimmers fit is named with its category" {
+  expect reason(club_of("MMMFX"), teams_in([:choose]))
+    == "no four swimmers can cover the strokes for A (men, women or mixed, age sum 0 to 600)"
+  expect reason(club_of("MMFF"), [team(0, 119, "A", :mixed)])
+    == "no four swimmers can cover the strokes for A (mixed, age sum 0 to 119)"
+}
+
+test "gives the model's reason, on clubs with categories" {
+  set_time_limit(120s)
+  var reasons = ""
+  for seed in 0..400 {
+    (roster, teams) = random_club_with_categories(u64(seed), 8, 2)
+    if lowest_total(roster, teams) is not none { continue }
+    expected = coach.reason(roster, teams)
+    expect no_plan(roster, teams) == "The teams can't all be filled: {expected}.\n"
+    reasons.add(expected)
+  }
+
+  kinds = [
+    " men, ", " women, ", "swimmers with", " man with", " woman with", "or mixed", "each could",
+  ]
+  expect kinds.filter(kind => not reasons.contains(kind)) == []
 }
