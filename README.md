@@ -41,6 +41,40 @@ A,120,159
 ```
 A team's four ages have to add up to at least `lowest` and at most `highest`. For a bracket such as 320 and over, give a `highest` of 999.
 
+## Men's, women's and mixed teams
+The teams file may have a column `category`.
+
+```
+team,category,lowest,highest
+A,mixed,120,159
+B,choose,200,239
+Fun,,160,239
+```
+
+| `category` | The team has |
+|-|-|
+| `men` | four men |
+| `women` | four women |
+| `mixed` | two men and two women, on any strokes |
+| `choose` | whichever of those three gives the lowest total for all the teams together |
+| blank | any four swimmers |
+
+If any team has a category, the roster needs a column `sex`, with `M` or `male`, `F` or `female`, or `X` for every swimmer. A blank is a mistake. X is neither a man nor a woman, and can only swim on a team with no category. Capitals don't matter in either column. If no team has a category, `sex` is ignored.
+
+A team's heading gives its category, or the one that was chosen, and every card shows the swimmers' sexes.
+
+```
+A (mixed, age sum 120 to 159)
+  Backstroke    Dee   F   35    39.63
+  Breaststroke  Cy    M   39    37.05
+  Butterfly     Gus   M   39    34.63
+  Freestyle     Gina  F   46    33.46
+  Together               159  2:24.77
+```
+
+Nobody swims twice, even in two categories. Where a meet allows that, run it once for each event.
+
+## Exit codes
 The exit code is 0 if it printed lineups, 1 if the teams can't all be filled, 2 for a mistake in the command or a file, and 3 if the output was lost.
 
 ## How long it takes

@@ -6,15 +6,17 @@ import ./relay { Lineup, Sex, Swimmer, Team }
 
 const strokes: List<Text> = ["Backstroke", "Breaststroke", "Butterfly", "Freestyle"]
 
-// The seed decides the order of the columns, and how each time is written.
+// The seed decides the order of the columns, and how each time and sex is written.
 pub fn roster_sheet(seed: u64, roster: [Swimmer]) -> Text {
-  var rng = random.new(seed), order: List<Int> = [0, 1, 2, 3, 4, 5]
+  var rng = random.new(seed), order: List<Int> = [0, 1, 2, 3, 4, 5, 6]
   rng.shuffle(edit order)
 
-  var rows: List<List<Text>> = [["name", "age", "back", "breast", "fly", "free"]]
+  var rows: List<List<Text>> = [["name", "age", "back", "breast", "fly", "free", "sex"]]
   for swimmer in roster {
     var cells: List<Text> = [swimmer.name, "{swimmer.age}"]
     for time in swimmer.times { cells.push(typed(time, rng.below(3))) }
+    ways = spellings(swimmer)
+    cells.push(ways[rng.below(ways.size)])
     rows.push(cells)
   }
 
@@ -30,9 +32,16 @@ fn typed(entry: Int?, style: Int) -> Text {
   }
 }
 
-// These go under the header.
-pub fn team_rows(teams: [Team]) -> Text {
-  teams.map(team => "{team.name},{team.bracket.lowest},{team.bracket.highest}").join("\n")
+// If no team has a category, the seed decides whether there's a column for it.
+pub fn teams_sheet(seed: u64, teams: [Team]) -> Text {
+  has_column = seed % 2 == 0 or teams.any(team => team.category is not none)
+  var sheet: Text = if has_column { "team,lowest,highest,category" } else { "team,lowest,highest" }
+  for team in teams {
+    sheet.add("\n{team.name},{team.bracket.lowest},{team.bracket.highest}")
+    if has_column { sheet.add(",{team.category?.name else ""}") }
+  }
+
+  sheet
 }
 
 // Returns the total time, and fails the test if the printed plan breaks a rule or any word on the

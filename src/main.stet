@@ -2,7 +2,7 @@
 import cli
 import io
 import system
-import ./relay { Swimmer, Team, can_be_filled, is_best }
+import ./relay { Swimmer, Team, can_be_filled, has_categories, is_best }
 import ./report
 import ./search
 import ./sheets
@@ -12,6 +12,11 @@ import ./sheets
 // ROSTER is a CSV file with the columns name, age, back, breast, fly and free. A time is written as
 // 31.25 or 1:05.20, or left blank. TEAMS is a CSV file with the columns team, lowest and highest,
 // which give the limits on the sum of a team's four ages.
+//
+// TEAMS may also have a column category: men, women, mixed (two of each), choose (whichever of
+// those gives the lowest total) or blank (any four swimmers). If any team has a category, ROSTER
+// needs a column sex, with M or male, F or female, or X for every swimmer. X can only swim on a
+// team with no category.
 data Options { roster: cli.File, teams: cli.File }
 
 Options is cli.Cli { roster as "ROSTER", teams as "TEAMS" }
@@ -23,15 +28,28 @@ const output_lost = 3
 
 type BadInput { message: Text }
 
-fn read<T: Owned>(file: cli.File, parse: fn(Str) -> T fails sheets.Mistake) -> T {
-  text = io.read_text(file.path()) catch e { fail BadInput { message: "{e.unquoted()}" } }
-  parse(text) catch e {
+fn read(file: cli.File) -> Text {
+  io.read_text(file.path()) catch e { fail BadInput { message: "{e.unquoted()}" } }
+}
+
+// Puts the file's name on a mistake.
+fn in_file<T: Owned>(file: cli.File, parse: fn() -> T fails sheets.Mistake) -> T {
+  parse() catch e {
     fail BadInput { message: "{file.text()}, line {e.line}: {e.message}" }
   }
 }
 
 fn run(options: Options) -> u8 {
-  answer(read(options.roster, sheets.read_roster), read(options.teams, sheets.read_teams))
+  // The roster's mistakes come first, but only the teams can say whether its sexes matter.
+  roster_text = read(options.roster)
+  var roster = in_file(options.roster, () => sheets.read_roster(roster_text))
+  teams_text = read(options.teams)
+  teams = in_file(options.teams, () => sheets.read_teams(teams_text))
+  if has_categories(teams) {
+    roster = in_file(options.roster, () => sheets.read_roster(roster_text, with_sexes: true))
+  }
+
+  answer(roster, teams)
 }
 
 fn answer(roster: [Swimmer], teams: [Team]) -> u8 {

@@ -18,8 +18,11 @@ const club = """
   """
 
 fn with_files(roster: Str, teams: Str, scene: fn()) {
-  sheet = "team,lowest,highest\n{teams}"
-  scenarios.run(main, autostart: false, files: [("roster", roster), ("teams", sheet)], scene)
+  with_sheets(roster, "team,lowest,highest\n{teams}", scene)
+}
+
+fn with_sheets(roster: Str, teams: Str, scene: fn()) {
+  scenarios.run(main, autostart: false, files: [("roster", roster), ("teams", teams)], scene)
 }
 
 fn not_filled_because(reason: Str) -> CommandResult {
@@ -68,7 +71,7 @@ test "says when the teams can't all be filled, and why" with scenarios {
 
 // Runs the command on a club's files, and checks all that it prints.
 fn check_command(seed: u64, roster: [Swimmer], teams: [Team]) {
-  with_files(coach.roster_sheet(seed, roster), coach.team_rows(teams), () => {
+  with_sheets(coach.roster_sheet(seed, roster), coach.teams_sheet(seed, teams), () => {
     result = run_command("roster teams")
     if model.lowest_total(roster, teams) is some(total) {
       expect result.exit_code == 0 and result.stderr == "" and result.stdout.ends_with("\n")
@@ -82,6 +85,12 @@ fn check_command(seed: u64, roster: [Swimmer], teams: [Team]) {
 test "from the files to each printed line, it agrees with the model" (seed: u64) with scenarios {
   set_time_limit(120s)
   (roster, teams) = model.random_club(seed, 9, 2)
+  check_command(seed, roster, teams)
+}
+
+test "with categories too, each printed line agrees with the model" (seed: u64) with scenarios {
+  set_time_limit(120s)
+  (roster, teams) = model.random_club_with_categories(seed, 9, 2)
   check_command(seed, roster, teams)
 }
 
@@ -137,6 +146,27 @@ test "names the file and the line of a mistake" with scenarios {
     expect run_command("teams roster") == refused(`teams, line 1: the header has no column "name"`)
     expect run_command("roster gone") == refused("gone: no such file or folder")
     expect run_command("roster").exit_code == 2
+  })
+}
+
+test "a mistake about a category or a sex is put down to the right file" with scenarios {
+  (teams, message) = each(
+    ("A,,0,600\nB,men,0,600", `roster, line 1: the header has no column "sex"`),
+    (
+      "A,men,0,600\nB,open,0,600",
+      `teams, line 3: category should be men, women, mixed, choose or blank, but is "open"`,
+    ),
+  )
+
+  with_sheets(club, "team,category,lowest,highest\n{teams}", () => {
+    expect run_command("roster teams") == refused(message)
+  })
+}
+
+test "the help explains the columns category and sex" with scenarios {
+  with_files(club, "", () => {
+    help = run_command("--help").stdout
+    expect ["category", "mixed", "choose", "sex", "female"].all(word => help.contains(word))
   })
 }
 

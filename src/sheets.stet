@@ -3,7 +3,7 @@ import csv
 import printf
 import unicode
 import ./clock { Time }
-import ./relay { Age, Bracket, Stroke, Swimmer, Team, max_age }
+import ./relay { Age, Bracket, Category, Sex, Stroke, Swimmer, Team, max_age }
 
 pub data Mistake { line: Int, message: Text }
 
@@ -13,7 +13,8 @@ type Row { line: Int, cells: Map<Text, Text> }
 // How many columns there are, and where the ones that are wanted are.
 type Header { width: Int, positions: Map<Text, Int> }
 
-pub fn read_roster(text: Str) -> List<Swimmer> {
+// Without `with_sexes`, the column `sex` is ignored like any other.
+pub fn read_roster(text: Str, with_sexes: Bool = false) -> List<Swimmer> {
   // A swimmer who was listed twice could be made to swim twice.
   claim if succeeds {
     every later, swimmer in result {
@@ -21,26 +22,35 @@ pub fn read_roster(text: Str) -> List<Swimmer> {
     }
   }
 
-  columns = ["age"] + Stroke.all.map(stroke => stroke.name)
-  rows = read_rows(text, "name", columns, row => (read_age(row), read_times(row)))
-  rows.map(((name, (age, times))) => Swimmer { name, age, times })
+  var columns = ["age"] + Stroke.all.map(stroke => stroke.name)
+  if with_sexes { columns.push("sex") }
+  rows = read_rows(text, "name", columns, [], row => {
+    sex: Sex? = if with_sexes { read_sex(row) } else { none }
+    (read_age(row), read_times(row), sex)
+  })
+
+  rows.map(((name, (age, times, sex))) => Swimmer { name, age, times, sex })
 }
 
 pub fn read_teams(text: Str) -> List<Team> {
-  rows = read_rows(text, "team", ["lowest", "highest"], read_bracket)
+  rows = read_rows(text, "team", ["lowest", "highest"], ["category"], row => {
+    (read_bracket(row), read_category(row))
+  })
+
   if rows.is_empty() {
     fail Mistake { line: 1, message: "there are no teams under the header" }
   }
 
-  rows.map(((name, bracket)) => Team { name, bracket })
+  rows.map(((name, (bracket, category))) => Team { name, bracket, category })
 }
 
 // Checks the header, and returns the name of each row that isn't blank, with what `read` makes of
-// the rest. Every row needs a name of its own.
+// the rest. Every row needs a name of its own. The `optional` columns may be left out.
 fn read_rows<T: Owned>(
   text: Str,
   name_column: Str,
   others: [Str],
+  optional: [Str],
   read: fn(Row) -> T fails Mistake,
 ) -> List<(Text, T)> {
   claim if succeeds {
@@ -51,7 +61,7 @@ fn read_rows<T: Owned>(
 
   {
     var reader = csv.reader(text, ',')
-    header = read_header(edit reader, [name_column] + others)
+    header = read_header(edit reader, [name_column] + others, optional)
     var rows = List<(Text, T)>(), lines = Map<Text, Int>()
     while next_filled(edit reader) {
       invariant every seen in rows { lines.has(name_key(seen.0)) }
@@ -80,7 +90,7 @@ fn next_filled(edit reader: csv.Reader) -> Bool {
   false
 }
 
-fn read_header(edit reader: csv.Reader, columns: [Str]) -> Header {
+fn read_header(edit reader: csv.Reader, required: [Str], optional: [Str]) -> Header {
   headings: List<Text> = if next_filled(edit reader) {
     reader.row.map(heading => unicode.trim(heading).lower_ascii())
   } else {
@@ -88,9 +98,12 @@ fn read_header(edit reader: csv.Reader, columns: [Str]) -> Header {
   }
 
   var positions = Map<Text, Int>()
-  for column in columns {
-    at = headings.find_where(heading => heading == column)
-      else fail Mistake { line: reader.line, message: "the header has no column \"{column}\"" }
+  for column in required + optional {
+    at = headings.find_where(heading => heading == column) else {
+      if optional.has(column) { continue }
+      fail Mistake { line: reader.line, message: "the header has no column \"{column}\"" }
+    }
+
     if headings[at + 1..].any(heading => heading == column) {
       fail Mistake { line: reader.line, message: "the header has two columns \"{column}\"" }
     }
@@ -139,6 +152,23 @@ fn plain(char: Char) -> Char {
 fn read_age(row: Row) -> Age {
   if cell(row, "age").parse_digits(10) is some(years) and Age.of(years) is some(age) { return age }
   fail bad_cell(row, "age", "a whole number up to {max_age}")
+}
+
+fn read_sex(row: Row) -> Sex {
+  match cell(row, "sex").lower_ascii() {
+    "m" | "male" => :male
+    "f" | "female" => :female
+    "x" => :neither
+    else => fail bad_cell(row, "sex", "M, male, F, female or X")
+  }
+}
+
+fn read_category(row: Row) -> Category? {
+  text = try row.cells.get("category")
+  if text == "" { return none }
+  category = Category.from_name(text.lower_ascii())
+    else fail bad_cell(row, "category", "men, women, mixed, choose or blank")
+  category
 }
 
 fn read_bracket(row: Row) -> Bracket {

@@ -187,3 +187,62 @@ test "blank rows and other columns make no difference" (seed: u64) {
   expect read_roster(cluttered(seed, roster)) == read_roster(roster)
   expect read_teams(cluttered(seed, teams)) == read_teams(teams)
 }
+
+test "reads each category in any capitals, and a blank as none" {
+  text =
+    "team, Category ,lowest,highest\nA,men,1,2\nB,WOMEN,1,2\nC, Mixed ,1,2\nD,chOOse,1,2\nE, ,1,2"
+  expected: List<Category?> = [:men, :women, :mixed, :choose, none]
+  expect read_teams(text).map(team => team.category) == expected
+}
+
+test "any other category is a mistake" {
+  word = each("m", "man", "male", "open", "-", "men women")
+  expect read_teams("team,category,lowest,highest\nA,,1,2\nB,{word},1,2") fails Mistake {
+    line: 3,
+    message: "category should be men, women, mixed, choose or blank, but is \"{word}\"",
+  }
+}
+
+test "a second category column is a mistake, even if both are blank" {
+  expect read_teams("team,category,lowest,highest,CATEGORY\nA,,1,2,") fails Mistake {
+    line: 1,
+    message: `the header has two columns "category"`,
+  }
+}
+
+test "reads each way to write a sex" {
+  (word, sex) = each(
+    ("M", Sex.male),
+    ("m", Sex.male),
+    (" MALE ", Sex.male),
+    ("F", Sex.female),
+    ("f", Sex.female),
+    ("Female", Sex.female),
+    ("X", Sex.neither),
+    ("x", Sex.neither),
+  )
+
+  expect read_roster("Sex,{header}{word},Ann,34,1,,,", with_sexes: true)
+    == [Swimmer { name: "Ann", age: 34, times: [100, none, none, none], sex }]
+}
+
+test "any other sex is a mistake, and so is a blank, but only if sexes are read" {
+  word = each("", "?", "-", "W", "man", "neither", "MF")
+  text = "sex,{header}F,Ann,34,1,,,\n{word},Bo,34,,,,"
+  expect read_roster(text, with_sexes: true) fails Mistake {
+    line: 3,
+    message: "sex should be M, male, F, female or X, but is \"{word}\"",
+  }
+
+  expect read_roster(text) == read_roster("{header}Ann,34,1,,,\nBo,34,,,,")
+}
+
+test "there has to be one sex column, but only if sexes are read" {
+  (columns, problem) = each(("", "no column"), ("sex,SEX,", "two columns"))
+  expect read_roster(columns + header, with_sexes: true) fails Mistake {
+    line: 1,
+    message: "the header has {problem} \"sex\"",
+  }
+
+  expect read_roster(columns + header).is_empty()
+}
