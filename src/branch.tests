@@ -20,8 +20,8 @@ test "a swimmer is either required or left out" {
 
 test "a quota or its opposite is added, and no lineup is dropped" {
   group: List<Bool> = [true, true, false, false, true]
-  enough = Quota { group, sense: :at_least, count: 3 }
+  enough = Quota { tally: :swimmers(group), sense: :at_least, count: 3 }
   expect whole.where_answer_is(:meets(enough), true) == Branch { ..whole, quotas: [enough] }
   expect whole.where_answer_is(:meets(enough), false)
-    == Branch { ..whole, quotas: [Quota { group, sense: :at_most, count: 2 }] }
+    == Branch { ..whole, quotas: [Quota { tally: :swimmers(group), sense: :at_most, count: 2 }] }
 }

@@ -1,13 +1,18 @@
 // Lists the lineups that the search chooses among. Four swimmers have the same age sum and
 // category whoever swims what, so only their fastest order is worth keeping.
 import ./relay {
-  Division, Lineup, Swimmer, age_sum, category_of, lineup_time, all_different, can_swim, hundredths,
-  is_drawn_from, is_legal, years,
+  Division, Lineup, Swimmer, age_sum, category_of, head_count, lineup_time, all_different, can_swim,
+  hundredths, is_drawn_from, is_legal, years,
 }
 
-// `division` is a position in the list of divisions. A large roster has millions of these, so the
-// fields are narrow.
-pub data Candidate { lineup: Lineup, time: u32, division: u32 }
+// `division` is a position in the list of divisions, and `men` is how many of the four are men. A
+// large roster has millions of these, so the fields are narrow.
+pub data Candidate { lineup: Lineup, time: u32, division: u16, men: u8 = 0 }
+
+// Candidates are of the same kind if they have the same division and the same number of men.
+pub const kinds_in_division = 5
+
+pub fn Candidate.kind(self) -> u32 { u32(@division) * kinds_in_division + @men }
 
 pub fn Candidate.has(self, swimmer: u32) -> Bool {
   @lineup[0] == swimmer or @lineup[1] == swimmer or @lineup[2] == swimmer or @lineup[3] == swimmer
@@ -131,7 +136,8 @@ fn add_quartet(
   for at, division in divisions {
     if division.takes(ages, category) {
       (lineup, time) = fastest_order(roster, quartet) else return
-      found.push(Candidate { lineup, time: u32(time), division: u32(at) })
+      men = u8(head_count(roster, quartet, :male))
+      found.push(Candidate { lineup, time: u32(time), division: u16(at), men })
     }
   }
 }

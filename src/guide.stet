@@ -27,7 +27,7 @@ const trial_overhead = 1000
 
 // Returns none if the relaxation has no blend. Plans at or over `limit` are of no interest.
 pub fn Guide.choose(edit self, relaxation: Relaxation, branch: Branch, limit: Int) -> Split? {
-  var splits = @groups.filter_map(group => relaxation.head_count_split(group, branch))
+  var splits = @groups.filter_map(group => relaxation.quota_split(:swimmers(group), branch))
   splits.append(relaxation.splits(branch))
   earliest = try splits.map(split => stage(split.question)).min()
   splits.retain(split => stage(split.question) == earliest)

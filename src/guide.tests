@@ -37,5 +37,5 @@ test "counts the older swimmers before it asks about one of them" {
   var guide = Guide(roster)
   split = guide.choose(relaxation, branch, 1000) else panic("there's a blend")
   group = List.filled_by(13, at => at == 9)
-  expect split.question == :meets(Quota { group, sense: :at_least, count: 1 })
+  expect split.question == :meets(Quota { tally: :swimmers(group), sense: :at_least, count: 1 })
 }

@@ -4,8 +4,8 @@
 // It's worked in floating point, so the search takes all of that as advice, and trusts none of it.
 import ./bound { Price, max_price, parts }
 import ./branch { Branch, Question, Topic }
-import ./candidates { Candidate }
-import ./quota { Quota }
+import ./candidates { Candidate, kinds_in_division }
+import ./quota { Quota, Score, Tally, max_score }
 import ./simplex { Simplex }
 
 // There's a row for each swimmer, then one for each division, and then one for each quota. A row's
@@ -15,14 +15,16 @@ type Column = spare(row: Int) | lineup(Candidate) | barred
 
 // What the rules forbid is allowed at the cost `penalty`, so that there's always a solution, and a
 // branch can start from its parent's. `spare_rows` has the rows in which each spare column has a
-// one.
+// one. `kind_rows` has those of each kind of lineup, apart from its swimmers' rows. A row that's
+// listed twice has a two.
 pub type Relaxation {
   simplex: Simplex,
   basis: List<Column>,
   spare_rows: List<List<Int>>,
+  kind_rows: List<List<Int>>,
   swimmers: Size,
   first_quota: Size,
-  seats: Int,
+  teams: Size,
   ceiling: F64,
   penalty: F64,
 }
@@ -41,13 +43,15 @@ pub fn Relaxation.new(swimmers: Size, division_of: [u32], ceiling: Int) -> Relax
     totals[swimmers + Int(division)] += 1.0
   }
 
+  kinds = kinds_in_division * (totals.size - swimmers)
   Relaxation {
     basis: List.filled_by(totals.size, row => Column.spare(row)),
     spare_rows: List.filled_by(totals.size, row => [row]),
+    kind_rows: List.filled_by(kinds, kind => [swimmers + kind / kinds_in_division]),
     swimmers,
     first_quota: totals.size,
     simplex: Simplex(totals),
-    seats: 4 * division_of.size,
+    teams: division_of.size,
     ceiling: F64(ceiling),
     penalty: 0.0,
   }
@@ -65,19 +69,43 @@ pub fn Relaxation.after_answer(self, question: Question, answer: Bool, side: Bra
   next
 }
 
-// A quota's row limits how many sit out, so that no lineup has to be in it. If at least so many of
-// a group swim, only so many of them can sit out. If at most so many do, that goes for the others.
 fn Relaxation.add_quota(edit self, quota: Quota) {
-  is_at_least = quota.sense == :at_least
-  limited = List.filled_by(@swimmers, at => at).filter(at => quota.group[at] == is_at_least)
-  needed = if is_at_least { quota.count } else { @seats - quota.count }
-
   row = @basis.size
+  match quota.tally {
+    :swimmers(group) => @limit_swimmers(row, group, quota)
+    :lineups(scores) => @limit_lineups(row, scores, quota)
+  }
+
+  @basis.push(:barred)
+  @spare_rows.push([row])
+}
+
+// The row limits how many sit out, so that no lineup has to be in it. If at least so many of
+// a group swim, only so many of them can sit out. If at most so many do, that goes for the others.
+fn Relaxation.limit_swimmers(edit self, row: Int, group: [Bool], quota: Quota) {
+  is_at_least = quota.sense == :at_least
+  limited = List.filled_by(@swimmers, at => at).filter(at => group[at] == is_at_least)
+  needed = if is_at_least { quota.count } else { 4 * @teams - quota.count }
+
   for swimmer in limited { @spare_rows[swimmer].push(row) }
   slots = limited.filter_map(swimmer => @basis.find(:spare(swimmer)))
   @simplex.add_row(slots, F64(limited.size - needed))
-  @basis.push(:barred)
-  @spare_rows.push([row])
+}
+
+// The row limits what the lineups score or, if that has to be at least so much, what they fall
+// short by.
+fn Relaxation.limit_lineups(edit self, row: Int, scores: [Score], quota: Quota) {
+  is_at_least = quota.sense == :at_least
+  limited = scores.map(score => if is_at_least { max_score - score } else { Int(score) })
+  most = if is_at_least { max_score * @teams - quota.count } else { quota.count }
+
+  var slots = List<Int>()
+  for kind, edit rows in @kind_rows { rows.grow_by(limited[kind], row) }
+  for slot, column in @basis {
+    if column is :lineup(candidate) { slots.grow_by(limited[candidate.kind()], slot) }
+  }
+
+  @simplex.add_row(slots, F64(most))
 }
 
 // A high penalty magnifies rounding errors, so it starts low. But if the ages miss the brackets by
@@ -126,14 +154,21 @@ fn Relaxation.is_spare_free(self, row: Int, branch: Branch) -> Bool {
 
 // Takes the best from each stretch of the pool. The best overall would all share a few swimmers.
 fn Relaxation.shortlist(self, pool: [Candidate]) -> List<Candidate> {
-  pool.chunks(pool.size / 1000 + 1).filter_map(stretch => @best_of(stretch))
+  kind_costs = @kind_costs()
+  pool.chunks(pool.size / 1000 + 1).filter_map(stretch => @best_of(stretch, kind_costs))
+}
+
+// What each kind adds to a lineup's reduced cost.
+fn Relaxation.kind_costs(self) -> List<F64> {
+  @kind_rows.map(rows => @simplex.reduced_cost(rows, 0.0))
 }
 
 // Returns the candidate that would lower the cost fastest, if any would.
-fn Relaxation.best_of(self, pool: [Candidate]) -> Candidate? {
+fn Relaxation.best_of(self, pool: [Candidate], kind_costs: [F64]) -> Candidate? {
   var best: Candidate? = none, lowest = -least_saving
   for candidate in pool {
-    reduced = @simplex.reduced_cost(@rows(candidate), F64(candidate.time))
+    reduced = @simplex.reduced_cost(swimmer_rows(candidate), F64(candidate.time))
+      + kind_costs[candidate.kind()]
     if reduced < lowest { (best, lowest) = (candidate, reduced) }
   }
 
@@ -148,8 +183,9 @@ fn Relaxation.improve(edit self, shortlist: [Candidate], branch: Branch) -> Bool
     }
   }
 
-  candidate = @best_of(shortlist) else return false
-  @bring_in(:lineup(candidate), @rows(candidate), F64(candidate.time))
+  candidate = @best_of(shortlist, @kind_costs()) else return false
+  rows = swimmer_rows(candidate)[..] + @kind_rows[candidate.kind()]
+  @bring_in(:lineup(candidate), rows, F64(candidate.time))
 }
 
 fn Relaxation.bring_in(edit self, column: Column, rows: [Int], cost: F64) -> Bool {
@@ -158,9 +194,9 @@ fn Relaxation.bring_in(edit self, column: Column, rows: [Int], cost: F64) -> Boo
   true
 }
 
-inline fn Relaxation.rows(self, candidate: Candidate) -> [Int; 5] {
+inline fn swimmer_rows(candidate: Candidate) -> [Int; 4] {
   [a, b, c, d] = candidate.lineup
-  [Int(a), Int(b), Int(c), Int(d), @swimmers + Int(candidate.division)]
+  [Int(a), Int(b), Int(c), Int(d)]
 }
 
 // Returns a price for each swimmer, and then one for each quota. Any prices are safe, so one that's
@@ -239,19 +275,29 @@ fn Relaxation.split(self, swimmer: u32, topic: Topic, branch: Branch) -> Split {
   Split { question, yes, no }
 }
 
-// If the blend uses, say, five and a half of this group, it asks whether at least six swim.
-pub fn Relaxation.head_count_split(self, group: [Bool], branch: Branch) -> Split? {
-  var heads = F64(group.count(is_in => is_in))
-  for slot, column in @basis {
-    if column is :spare(row) and row < @swimmers and group[row] { heads -= @simplex.amounts[slot] }
-  }
-
-  yes = heads - heads.floor()
+// If the blend's tally is, say, five and a half, it asks whether a plan's is at least six.
+pub fn Relaxation.quota_split(self, tally: Tally, branch: Branch) -> Split? {
+  blended = @blend_count(tally)
+  yes = blended - blended.floor()
   if min(yes, 1.0 - yes) <= least_amount { return none }
-  count = try heads.ceil().to_int()
-  quota = Quota { group, sense: :at_least, count }
+  count = try blended.ceil().to_int()
+  quota = Quota { tally, sense: :at_least, count }
 
   // A rounding error could leave the blend in breach of an answer. Asking again would never end.
   if branch.quotas.has(quota) or branch.quotas.has(quota.opposite()) { return none }
   Split { question: :meets(quota), yes, no: 1.0 - yes }
+}
+
+fn Relaxation.blend_count(self, tally: Tally) -> F64 {
+  var count = if tally is :swimmers(group) { F64(group.count(is_in => is_in)) } else { 0.0 }
+  for slot, column in @basis {
+    amount = @simplex.amounts[slot]
+    match (tally, column) {
+      (:swimmers(group), :spare(row)) if row < @swimmers and group[row] => count -= amount
+      (:lineups(scores), :lineup(candidate)) => count += amount * F64(scores[candidate.kind()])
+      else => {}
+    }
+  }
+
+  count
 }

@@ -60,15 +60,31 @@ test "either answer about a head count does away with a blend" {
   ]
   (branch, blended) = two_teams(fast[..] + slow)
   group = List.filled_by(20, at => at == 9 or at == 13)
-  split = blended.head_count_split(group, branch) else panic("half of one of them swims")
-  expect split.question == :meets(Quota { group, sense: :at_least, count: 1 })
+  split = blended.quota_split(:swimmers(group), branch) else panic("half of one of them swims")
+  expect split.question == :meets(Quota { tally: :swimmers(group), sense: :at_least, count: 1 })
 
   (answer, lowest) = each((true, 300), (false, 275))
   side = branch.where_answer_is(split.question, answer)
   relaxation = blended.after_answer(split.question, answer, side)
   expect might_beat(lowest + 1, side, relaxation) and not might_beat(lowest, side, relaxation)
-  expect relaxation.head_count_split(group, side) is none
+  expect relaxation.quota_split(:swimmers(group), side) is none
 
   // Not even a blend that ignores the answer is asked again.
-  expect blended.head_count_split(group, side) is none
+  expect blended.quota_split(:swimmers(group), side) is none
+}
+
+test "either answer about the kinds of lineup does away with a blend" {
+  // The blend has half of each fast lineup and half of the first slow one, which is mixed.
+  fast = [lineup([0, 1, 3, 4], 100), lineup([1, 2, 5, 6], 100), lineup([2, 0, 7, 8], 100)]
+  slow = [Candidate { ..lineup([9, 10, 11, 12], 200), men: 2 }, lineup([14, 10, 11, 12], 250)]
+  (branch, blended) = two_teams(fast[..] + slow)
+  pairs = Tally.lineups([0, 0, 1, 0, 2])
+  split = blended.quota_split(pairs, branch) else panic("half of a pair of men swims")
+  expect split.question == :meets(Quota { tally: pairs, sense: :at_least, count: 1 })
+
+  (answer, lowest) = each((true, 300), (false, 275))
+  side = branch.where_answer_is(split.question, answer)
+  relaxation = blended.after_answer(split.question, answer, side)
+  expect might_beat(lowest + 1, side, relaxation) and not might_beat(lowest, side, relaxation)
+  expect relaxation.quota_split(pairs, side) is none
 }

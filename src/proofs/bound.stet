@@ -12,7 +12,7 @@ proof fn floor_is_a_bound(bound: Bound, most_paid: Int, division_of: [u32], plan
 }
 
 spec fn costs_at_least(
-  prices: [NetPrice],
+  prices: Prices,
   cheapest: [Int],
   division_of: [u32],
   plan: [Candidate],
@@ -24,11 +24,11 @@ spec fn costs_at_least(
   }
 }
 
-spec fn fees(prices: [NetPrice], plan: [Candidate]) -> Int {
+spec fn fees(prices: Prices, plan: [Candidate]) -> Int {
   plan.sum(candidate => fee(prices, candidate))
 }
 
-spec fn pays_at_most(branch: Branch, prices: [NetPrice], most_paid: Int) -> Bool {
+spec fn pays_at_most(branch: Branch, prices: Prices, most_paid: Int) -> Bool {
   every division_of: List<u32> {
     every plan: List<Candidate> {
       if branch.holds(division_of, plan) { fees(prices, plan) <= most_paid }
@@ -37,18 +37,19 @@ spec fn pays_at_most(branch: Branch, prices: [NetPrice], most_paid: Int) -> Bool
 }
 
 // Nobody swims twice, and everyone with a negative price swims.
-spec fn pays_fairly(prices: [NetPrice], plan: [Candidate]) -> Bool {
+spec fn pays_fairly(prices: Prices, plan: [Candidate]) -> Bool {
   are_apart(plan)
     and (every candidate in plan { all_different(candidate.lineup) })
-    and every swimmer, price in prices {
+    and (every price in prices.kinds { price == 0 })
+    and every swimmer, price in prices.swimmers {
       if price < 0 { is_used(swimmer, plan) }
     }
 }
 
 // Once the last lineup has paid, its swimmers' prices can be set to 0 for the others.
-proof fn fees_are_paid_once(prices: [NetPrice], plan: [Candidate]) {
+proof fn fees_are_paid_once(prices: Prices, plan: [Candidate]) {
   require pays_fairly(prices, plan)
-  claim fees(prices, plan) <= prices.sum()
+  claim fees(prices, plan) <= prices.swimmers.sum()
   decreases plan.size
 
   if plan.size > 0 {
@@ -60,30 +61,28 @@ proof fn fees_are_paid_once(prices: [NetPrice], plan: [Candidate]) {
   }
 }
 
-spec fn waived(prices: [NetPrice], swimmer: u32) -> [NetPrice] {
-  claim result.sum() == prices.sum() - price_of(prices, swimmer)
+spec fn waived(prices: Prices, swimmer: u32) -> Prices {
+  claim result.swimmers.sum() == prices.swimmers.sum() - price_of(prices.swimmers, swimmer)
 
-  if swimmer < prices.size { prices.with_item_at(Int(swimmer), 0) } else { prices }
+  if swimmer >= prices.swimmers.size { return prices }
+  Prices { swimmers: prices.swimmers.with_item_at(Int(swimmer), 0), kinds: prices.kinds }
 }
 
-proof fn each_head_saves(
-  before: [NetPrice],
-  after: [NetPrice],
-  group: [Bool],
+proof fn each_point_saves(
+  before: Prices,
+  after: Prices,
+  tally: Tally,
   rebate: Int,
   plan: [Candidate],
 ) {
-  require after.size == before.size and group.size == before.size
-  require every at, price in before {
-    after[at] == if group[at] { price - rebate } else { price }
+  require every candidate: Candidate {
+    fee(after, candidate) == fee(before, candidate) - rebate * tally.of_one(candidate)
   }
 
-  claim fees(after, plan) == fees(before, plan) - rebate * heads(group, plan)
+  claim fees(after, plan) == fees(before, plan) - rebate * tally.of(plan)
   decreases plan.size
 
   if plan.size > 0 {
-    last = plan[plan.size - 1]
-    prove fee(after, last) == fee(before, last) - rebate * heads_in(group, last)
-    each_head_saves(before, after, group, rebate, plan[..plan.size - 1])
+    each_point_saves(before, after, tally, rebate, plan[..plan.size - 1])
   }
 }
