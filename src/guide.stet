@@ -2,19 +2,58 @@
 // take thousands of times as long. So it remembers how much each answer has raised the relaxation's
 // cost, and prefers questions that raise it on both sides.
 import ./branch { Branch, Question }
+import ./candidates { kinds_in_division }
+import ./quota { Score, Tally }
 import ./relaxation { Relaxation, Split, least_saving }
-import ./relay { Swimmer }
+import ./relay { Division, Swimmer }
 
-// It counts heads in `groups`, which are the swimmers over each age.
-pub type Guide { groups: List<List<Bool>>, rises: Map<(Question, Bool), Rises> }
+// It may put a quota on any of the `tallies`.
+pub type Guide { tallies: List<Tally>, rises: Map<(Question, Bool), Rises> }
 
-pub fn Guide.new(roster: [Swimmer]) -> Guide {
-  var groups = List<List<Bool>>()
+pub fn Guide.new(roster: [Swimmer], divisions: [Division] = []) -> Guide {
+  // These are the swimmers over each age.
+  var tallies = List<Tally>()
   for swimmer in roster {
-    groups.push_unique(roster.map(other => other.age > swimmer.age))
+    tallies.push_unique(:swimmers(roster.map(other => other.age > swimmer.age)))
   }
 
-  Guide { groups, rises: Map() }
+  Guide { tallies: tallies + pair_tallies(divisions), rises: Map() }
+}
+
+// With more than this, ordinary clubs spend too long on questions that settle nothing.
+const widest_gaps = 3
+
+// Teams that may choose take men in pairs, but a blend can take any number. If the men don't come
+// out even, no question about one swimmer shows it, so the pairs are counted.
+//
+// The same goes for each generation, if they swim in different brackets. So pairs are also counted
+// below the widest gaps between the brackets.
+fn pair_tallies(divisions: [Division]) -> List<Tally> {
+  choosing = divisions.filter(division => division.category == :choose)
+  starts = choosing.map(division => division.bracket.lowest).sorted()
+  last = starts.last() else return []
+
+  var tallies: List<Tally> = [pairs_up_to(last, divisions)]
+  gaps = List.filled_by(starts.size - 1, at => (starts[at], starts[at + 1]))
+  for (below, _) in gaps.sorted_by(((below, above)) => below - above).first_items(widest_gaps) {
+    tallies.push_unique(pairs_up_to(below, divisions))
+  }
+
+  tallies
+}
+
+// Counts the pairs of men on the teams that may choose, if their brackets start at `start` or
+// below.
+fn pairs_up_to(start: Int, divisions: [Division]) -> Tally {
+  var scores = List<Score>()
+  for division in divisions {
+    is_counted = division.category == :choose and division.bracket.lowest <= start
+    for men in 0..kinds_in_division {
+      scores.push(if is_counted { men / 2 } else { 0 })
+    }
+  }
+
+  :lineups(scores)
 }
 
 // Each rise is divided by how much of the swimmer had to change sides.
@@ -27,7 +66,7 @@ const trial_overhead = 1000
 
 // Returns none if the relaxation has no blend. Plans at or over `limit` are of no interest.
 pub fn Guide.choose(edit self, relaxation: Relaxation, branch: Branch, limit: Int) -> Split? {
-  var splits = @groups.filter_map(group => relaxation.quota_split(:swimmers(group), branch))
+  var splits = @tallies.filter_map(tally => relaxation.quota_split(tally, branch))
   splits.append(relaxation.splits(branch))
   earliest = try splits.map(split => stage(split.question)).min()
   splits.retain(split => stage(split.question) == earliest)
@@ -73,7 +112,7 @@ fn moved(split: Split, answer: Bool) -> F64 {
   if answer { split.no } else { split.yes }
 }
 
-// Head counts come first. If a blend needs half of an old swimmer, then ruling her out only brings
+// Quotas come first. If a blend needs half of an old swimmer, then ruling her out only brings
 // in half of another. Who swims which stroke comes next. That settles the total, and there may be
 // very many ways to deal the same swimmers into teams.
 fn stage(question: Question) -> Int {

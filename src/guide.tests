@@ -39,3 +39,18 @@ test "counts the older swimmers before it asks about one of them" {
   group = List.filled_by(13, at => at == 9)
   expect split.question == :meets(Quota { tally: :swimmers(group), sense: :at_least, count: 1 })
 }
+
+test "counts the pairs of men on all the teams that may choose, and on those below each gap" {
+  teams = [
+    model.team(280, 319, category: :choose),
+    model.team(200, 239, category: :mixed),
+    model.team(100, 119, category: :choose),
+  ]
+
+  expect pair_tallies(teams.map(team => team.division())) == [
+    :lineups([0, 0, 1, 1, 2, 0, 0, 0, 0, 0, 0, 0, 1, 1, 2]),
+    :lineups([0, 0, 0, 0, 0, 0, 0, 0, 0, 0, 0, 0, 1, 1, 2]),
+  ]
+
+  expect pair_tallies([teams[1].division()]).is_empty()
+}

@@ -379,6 +379,55 @@ test "too few men with a butterfly time" with scenarios {
   })
 }
 
+test "everyone is needed, and no choice of categories comes out even" with scenarios {
+  roster = """
+    name,sex,age,back,breast,fly,free
+    Ann,F,48,,45.47,37.39,36.45
+    Bo,M,50,39.71,44.29,36.94,34.92
+    Cy,M,39,36.37,37.05,34.64,31.16
+    Dee,F,56,47.33,57.70,,43.68
+    Eli,M,45,,34.12,28.97,27.40
+    Flo,F,47,,46.88,,37.21
+    Gina,F,58,50.85,53.71,47.46,44.84
+    Gus,M,39,42.20,45.74,34.63,33.28
+    Hal,M,68,48.75,52.57,40.49,37.68
+    Hana,F,60,,46.43,,38.72
+    Iris,F,66,,1:01.85,47.65,47.26
+    Ivan,M,35,35.38,41.08,32.84,32.47
+    Jon,M,61,38.15,43.75,,34.81
+    Joy,F,36,34.90,39.15,32.37,29.49
+    Karl,M,46,36.07,,35.60,29.87
+    Kate,F,68,,,49.12,47.54
+    Lena,F,64,52.17,56.77,50.77,41.97
+    Leo,M,34,40.00,44.16,34.76,31.09
+    Max,M,41,39.88,43.50,37.22,35.01
+    Mia,F,66,53.74,,51.76,44.40
+    Ned,M,48,32.49,37.26,,25.90
+    Nora,F,26,44.19,,38.54,37.52
+    Olga,F,37,33.52,,,29.73
+    Omar,M,40,,34.78,32.87,29.73
+    Paul,M,66,50.88,,46.56,41.08
+    Pia,F,42,36.23,40.77,,27.92
+    Raj,M,49,,43.56,39.65,36.09
+    Sam,M,29,,39.63,,32.92
+    """
+
+  teams = """
+    A,choose,120,159
+    B,choose,160,199
+    C,choose,160,199
+    D,choose,160,199
+    E,choose,160,199
+    F,choose,200,239
+    G,choose,200,239
+    """
+
+  with_categories(roster, teams, () => {
+    expect run_command("roster teams")
+      == not_filled_because("each could be on its own, but not all at once")
+  })
+}
+
 test "a blank sex is a mistake" with scenarios {
   roster = """
     name,sex,age,back,breast,fly,free

@@ -33,7 +33,7 @@ pub fn best_plan(roster: [Swimmer], teams: [Team]) -> List<Lineup>? {
     must_swim: List.filled(roster.size, false),
   }
 
-  best = best_in(root, division_of, Guide(roster))
+  best = best_in(root, division_of, Guide(roster, divisions))
   prove every rival: List<Lineup> {
     if keeps_the_rules(roster, teams, rival) {
       best is some(plan) and total(plan) <= total_time(roster, rival)
