@@ -1,0 +1,98 @@
+#!/bin/sh
+# Runs the built program, $PROGRAM, on clubs of the real size whose twelve teams have categories.
+# Each takes a few seconds at most, so the time limit only catches a search that has lost its way.
+set -eu
+here=$(dirname "$0")
+
+fail() { echo "club $club: $1"; exit 1; }
+
+# Writes roster.csv and teams.csv, and prints the total of one plan: each team takes the next four
+# swimmers, in the order of the strokes. That plan keeps the rules, unless some of the first
+# swimmers of the first two teams are `swapped` for one of the other sex.
+# - categories is what the teams take turns to be. "fixed" is the one that their four swimmers suit,
+#   and "none" gets four who are X.
+# - ages is "spread", or "generations" for young teams and old teams that can't share a swimmer.
+make_club() {
+  awk -v categories="$1" -v ages="$2" -v size="$3" -v swapped="$4" -v draw="$5" '
+    function below(n) { seed = seed * 16807 % 2147483647; return seed % n }
+    BEGIN {
+      seed = draw * 1000003
+      turns = split(categories, turn, ",")
+      split("women mixed men", suited, " ")
+      print "name,age,back,breast,fly,free,sex" > "roster.csv"
+      print "team,lowest,highest,category" > "teams.csv"
+      for (i = 0; i < size; i++) {
+        team = int(i / 4)
+        category = turn[team % turns + 1]
+        if (i % 4 == 0) pairs = below(3)
+        is_man = i % 4 < 2 * pairs
+        if (i % 4 == 0 && team < swapped) is_man = !is_man
+        age = ages == "spread" ? 22 + below(61) : (team % 2 ? 66 : 26) + below(8)
+        row = "s" i "," age
+        for (stroke = 0; stroke < 4; stroke++) {
+          time = 2400 + 30 * age + (is_man ? 0 : 400) + below(800)
+          has_time = stroke == i % 4 || below(5) > 0
+          row = row "," (has_time ? sprintf("%d.%02d", time / 100, time % 100) : "")
+          if (stroke == i % 4 && team < 12) total += time
+        }
+        print row "," (category == "none" ? "X" : is_man ? "M" : "F") > "roster.csv"
+        sum += age
+        if (i % 4 == 3 && team < 12) {
+          if (category == "fixed") category = suited[pairs + 1]
+          if (category == "none") category = ""
+
+          # Generations get brackets that all differ, so that no two teams are alike.
+          lowest = ages == "spread" ? sum - sum % 40 : sum - 5 - team
+          print "t" team "," lowest "," (lowest + 39) "," category > "teams.csv"
+          sum = 0
+        }
+      }
+      print total
+    }'
+}
+
+# Checks every line that's printed, and sets `total`.
+solve() {
+  timeout 30 "$PROGRAM" roster.csv teams.csv > out || fail "exit code $?"
+  total=$(awk -f "$here/printout.awk" roster.csv teams.csv out) || fail "the printout is wrong"
+}
+
+check_filled() {
+  club=$*
+  known=$(make_club "$@")
+  solve
+  [ "$total" -le "$known" ] || fail "the total is $total, but there's a plan with $known"
+
+  # The choices that it made, if they're entered as the teams' categories, give the same total.
+  chosen=$total
+  sed -n 's/^\(.*\) (\(\([a-z]*\), \)\{0,1\}age sum \(.*\) to \(.*\))$/\1,\4,\5,\3/p' out > entered
+  { echo team,lowest,highest,category; cat entered; } > teams.csv
+  solve
+  [ "$total" -eq "$chosen" ] || fail "the total is $chosen, but $total with the choices entered"
+}
+
+check_not_filled() {
+  club=$*
+  make_club "$@" > /dev/null
+  code=0
+  timeout 30 "$PROGRAM" roster.csv teams.csv > out || code=$?
+  [ "$code" -eq 1 ] || fail "exit code $code"
+  grep -q 'each could be on its own, but not all at once' out || fail "it printed $(cat out)"
+}
+
+for draw in 1 2 3; do
+  for ages in spread generations; do
+    for categories in fixed choose choose,fixed,choose,none; do
+      check_filled $categories $ages 48 0 $draw  # Everyone swims.
+      check_filled $categories $ages 50 0 $draw
+    done
+
+    # Everyone is needed, and the men are an odd number.
+    check_not_filled choose $ages 48 1 $draw
+    check_not_filled choose,choose,fixed,none $ages 48 1 $draw
+  done
+
+  # The men are an even number in all, but an odd number in each generation.
+  check_not_filled choose generations 48 2 $draw
+  check_not_filled choose,choose,fixed,none generations 48 2 $draw
+done
