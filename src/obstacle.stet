@@ -4,6 +4,8 @@ import ./relay {
   Category, Lineup, Sex, Stroke, Swimmer, Team, is_legal, keeps_the_rules, with_a_time,
 }
 
+part proofs/obstacle
+
 // The sexes that a category can call for, and the category that takes four of each.
 pub table Side | sex: Sex | category: Category | one: Str {
   men          | :male    | :men               | "man"
@@ -66,6 +68,11 @@ pub fn find(roster: [Swimmer], teams: [Team]) -> Obstacle {
     relay.four_for_each_team(roster, teams, plan)
     if result is :few_for_stroke(stroke, _, _) {
       relay.one_for_each_team(roster, teams, plan, stroke)
+    }
+
+    if result is :few_of_side(side, _, _) { enough_of_side(roster, teams, plan, side) }
+    if result is :few_of_side_for_stroke(side, stroke, _, _) {
+      enough_for_stroke(roster, teams, plan, side, stroke)
     }
   }
 

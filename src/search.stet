@@ -12,6 +12,20 @@ part proofs/search
 pub fn best_plan(roster: [Swimmer], teams: [Team]) -> List<Lineup>? {
   claim if result is some(plan) { keeps_the_rules(roster, teams, plan) }
 
+  // No team that has a category is turned away for who's on it. It has no X, and isn't three and
+  // one.
+  claim if result is some(plan) {
+    every at, team in teams {
+      if team.category is some(category) {
+        [a, b, c, d] = plan[at]
+        sexes = [roster[a].sex, roster[b].sex, roster[c].sex, roster[d].sex]
+        (every sex in sexes {
+          (sex == :male and category != :women) or (sex == :female and category != :men)
+        }) and (sexes[0] == sexes[1]) == (sexes[2] == sexes[3])
+      }
+    }
+  }
+
   // If there's any way to fill the teams, it finds one that's at least as fast.
   claim every rival: List<Lineup> {
     if keeps_the_rules(roster, teams, rival) {
