@@ -7,11 +7,11 @@ proof fn enough_of_side(roster: [Swimmer], teams: [Team], plan: [Lineup], side: 
 
   marks = roster.map(swimmer => if swimmer.sex == side.sex { 1 } else { 0 })
   marked_once(marks, plan)
-  prove marks.sum() == members(roster, side.sex)
   prove every lineup in plan {
     marks_in(marks, lineup) == relay.of_sex(roster, lineup, side.sex)
   }
 
+  // The prover can find this step, but it's where the four and the two come from.
   marks_needed(marks, teams, plan, side.category, 4, 2)
 }
 
@@ -31,11 +31,6 @@ proof fn enough_for_stroke(
   })
 
   marked_once(marks, plan)
-  prove marks.sum() == members_with_a_time(roster, side.sex, stroke)
-  prove every at, team in teams {
-    if team.category == side.category { mark(marks, plan[at][Int(stroke)]) == 1 }
-  }
-
   marks_needed(marks, teams, plan, side.category, 1, 0)
 }
 

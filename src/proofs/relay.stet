@@ -24,7 +24,6 @@ pub proof fn one_for_each_team(roster: [Swimmer], teams: [Team], plan: [Lineup],
       range_list(0, roster.size)[at] == at and range_list(0, roster.size).has(at)
     }
 
-    filter_is(range_list(0, roster.size), at => roster[at].times[Int(stroke)] is not none)
     prove chosen.all_distinct(at => at)
     pigeonhole(chosen, at => at, able)
   }
