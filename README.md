@@ -1,6 +1,6 @@
 # medley
 
-Assigns a masters club's swimmers to medley relay teams for the lowest total time, keeping each team inside its age bracket.
+Assigns a masters club's swimmers to medley relay teams for the lowest total time, keeping each team inside its age bracket and its category.
 
     stet build -o tmp/medley
     tmp/medley examples/roster.csv examples/teams.csv
@@ -80,6 +80,8 @@ The exit code is 0 if it printed lineups, 1 if the teams can't all be filled, 2 
 ## How long it takes
 A club of 48 with up to 12 teams usually takes well under a second. It never settles for less than the best, so no time is promised, but the slowest of some 20,000 drawn clubs of up to 50 took 11 seconds. The slow ones have many equal times, or brackets that overlap or are very narrow.
 
+With categories it's much the same, also when everyone is needed or there's no plan. Of 6,300 drawn clubs of up to 52 with categories, about 1 in 75 took over a second, and all but one took under 10 seconds. That one was stopped after 150 seconds. All its times were equal, nearly all its ages were even, and each of its 11 brackets was a single sum.
+
 It looks at every group of four, in each bracket that they fit. So 100 swimmers take about a second and 100 MB (a few seconds if many plans nearly tie, and 8 seconds and 600 MB if twelve brackets overlap), and 200 take 15 seconds and 1.4 GB.
 
 The search is branch and bound (src/search.stet). Floating-point code suggests where to look (src/relaxation.stet and src/guide.stet), but only exact arithmetic can rule a plan out (src/bound.stet).
@@ -91,15 +93,19 @@ These hold for every roster and list of teams, as they were read from the files,
 - Nobody swims twice. "Nobody" means no row of the roster.
 - Nobody is given a stroke that they have no time for.
 - Every team has four swimmers, whose ages add up to a sum inside its bracket.
-- No other way to fill the teams has a lower total, counted exactly in hundredths.
+- A men's team has four men, a women's team four women, and a mixed team two of each. A `choose` team is one of those. So X is never on a team with a category.
+- No other way to fill the teams, in their categories and brackets, has a lower total, counted exactly in hundredths.
 - It prints that plan's report and exits with 0 if the teams can be filled. If they can't, it prints the refusal and exits with 1.
 
 **The report** (src/report.stet)
 - It has a card for each team, in order, and then the plan's exact total.
-- The cells of a team's table hold each swimmer's own name, age and time for that stroke, and the exact sums of those ages and times. Turning those cells into a card, with its heading, is only tested.
+- The cells of a team's table hold each swimmer's own name, age and time for that stroke, and the exact sums of those ages and times.
+- The sex that's added to a row is that swimmer's own, and the row's other cells stay as they were.
+- The category that's given to a card's heading is the team's own. For `choose`, it's men, women or mixed, and the four swimmers suit it.
+- Turning those cells and that category into a card, and whether it shows sexes, is only tested.
 
-**Why the teams can't be filled** (src/obstacle.stet). Putting it into words is only tested.
-- A shortage of swimmers, or of swimmers for a stroke, has the right counts. A team that's blamed has no legal lineup. Any of those rules out every plan.
+**Why the teams can't be filled** (src/obstacle.stet). Putting it into words, and which reason comes first, is only tested.
+- A shortage of swimmers, men or women, in all or for a stroke, has the right counts. A team that's blamed has no legal lineup. Any of those rules out every plan.
 - If it says that each team could be filled on its own, each could.
 
 **Times and names** (src/clock.stet and src/sheets.stet)
@@ -107,8 +113,8 @@ These hold for every roster and list of teams, as they were read from the files,
 - No two rows of a roster have names that count as the same. Which names count as the same is only tested.
 
 ## What's only tested
-- Reading the files: that each row and column ends up in the right place, the ages and brackets, and the messages about mistakes.
-- The wording and layout of what's printed, the strokes' titles, and exit codes 2 and 3.
+- Reading the files: that each row and column ends up in the right place, the ages, sexes, brackets and categories, when `sex` is ignored, and the messages about mistakes.
+- The wording and layout of what's printed, the strokes' titles, the sexes' letters, and exit codes 2 and 3.
 - That the search finishes, promptly and without a crash. Indexes and overflow that aren't proved safe are checked as it runs, so a slip there would stop it with exit code 101.
 
-On small drawn clubs, the tests run the whole command and check every line that it prints, or its reason for refusing, against a separate model (src/model.tests and src/coach.tests). On clubs of 36 to 100, test/large.sh checks every line against the files, and that the total doesn't depend on the order of the rows. Five of those clubs are built so that their best total is known. test/bunched.sh checks every line, under a time limit, for 121 clubs whose ages make the search hard.
+On small drawn clubs, with and without categories, the tests run the whole command and check every line that it prints, or its reason for refusing, against a separate model (src/model.tests and src/coach.tests). On clubs of 36 to 100, test/large.sh checks every line against the files, and that the total doesn't depend on the order of the rows. Five of those clubs are built so that their best total is known. test/bunched.sh checks every line, under a time limit, for 121 clubs whose ages make the search hard. test/categories.sh does so for 36 clubs with twelve teams in categories, and checks that 18 more, whose men don't come out even, are refused in time.
