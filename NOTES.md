@@ -1,27 +1,29 @@
 # Notes
 
 ## Open questions
-None.
+- Should it be a mistake, with exit code 2, to name a swimmer twice, or for a stroke that they have no time for? The ticket doesn't list those as mistakes, and rules 1 and 2 outrank a name. So the teams can't all be filled: it says why, and exits with 1.
 
 ## Rules that must always hold
 1. Nobody swims twice, on one team or on two, even in two categories.
 2. Nobody is given a stroke that they have no time for.
 3. Every team gets four swimmers, whose ages add up to a sum inside its bracket. Both ends count as inside.
-4. No other way to fill the teams, in their categories and brackets, has a lower total time.
+4. No other way to fill the teams, in their categories and brackets and with the named swimmers in their places, has a lower total time.
 5. I'm told that the teams can't all be filled when that's true, and only then.
 6. Times are read, added and printed exactly, in hundredths of a second.
 7. Each printed line agrees with my files, each swimmer's sex included, so that I can copy it onto an entry card.
 8. The reason that I'm given for unfilled teams is true.
 9. A men's team has four men, a women's team four women, and a mixed team two of each. A `choose` team is one of those, and its heading says which. X is neither a man nor a woman.
+10. In any lineups that are printed, each swimmer whom I named swims that stroke on that team. No name gets round the rules above.
 
 ## Other rules
 - An age is a whole number up to 150, which catches a year of birth. A time is from 0.01 to 99:59.99, so 0 is refused and isn't read as "no time". There's no lowest age and no shortest believable time.
 - Two swimmers, or two teams, can't have the same name, even if it differs in capitals (with or without the dot of a Turkish i), spacing, characters that can't be seen, or the style of a letter, a quote or a dash, as with O'Neil and O’Neil. Letters of different alphabets are different, even if they look alike.
 - CSV with semicolons, an older encoding or lone CRs is refused.
-- Every column that's read has to be in the header, even for a stroke that nobody swims, and only once. `category` may be left out, but can't be there twice, even if it's blank. Columns that are ignored may share a heading. Blank rows are skipped, even above the header. Any other row has to have as many cells as the header.
+- Every column that's read has to be in the header, even for a stroke that nobody swims, and only once. The teams file's `category` and strokes may be left out, but can't be there twice, even if they're blank. Columns that are ignored may share a heading. Blank rows are skipped, even above the header. Any other row has to have as many cells as the header.
+- In the teams file, a stroke's cell is blank if nothing in it can be seen. `-` and `NT` are read as names there.
 - A file with no teams is a mistake, but an empty roster only means that the teams can't be filled.
 - If any team has a category, every swimmer needs a sex, even one who wouldn't be picked. If none has, `sex` is a column that's ignored.
 - If both files have mistakes, the roster's is given, unless it's about `sex`, which is only looked at once the teams have been read.
 - When plans tie, any of them may be printed, but the same files always give the same one.
-- If several reasons explain why the teams can't be filled, the first of these is given: too few swimmers; too few men, and then women; too few for a stroke; too few men for a stroke, and then women; the first team that no four swimmers fit. Strokes are tried in the order that they're swum. In counting men, a men's team takes four, a mixed team two and any other none, and only men's teams need a man for each stroke. Likewise for women.
+- If several reasons explain why the teams can't be filled, the first of these is given: too few swimmers; too few men, and then women; too few for a stroke; too few men for a stroke, and then women; the first swimmer who's named for a stroke that they have no time for; the first who's named a second time; the first team that no four swimmers fit. That team's named swimmers are only blamed if it could be filled without naming any. Strokes are tried in the order that they're swum. In counting men, a men's team takes four, a mixed team two and any other none, and only men's teams need a man for each stroke. Likewise for women.
 - Teams are printed in the order of their file. The message that they can't be filled goes to standard output.
