@@ -1,8 +1,9 @@
 // Lists the lineups that the search chooses among. Four swimmers have the same age sum and
-// category whoever swims what, so only their fastest order is worth keeping.
+// category whoever swims what, so only their fastest order is worth keeping, of those that have
+// the named swimmers in their places.
 import ./relay {
   Division, Lineup, Swimmer, age_sum, category_of, head_count, lineup_time, all_different, can_swim,
-  hundredths, is_drawn_from, is_legal, years,
+  hundredths, is_drawn_from, is_legal, years, Named, are_in_place, follows, includes,
 }
 
 // `division` is a position in the list of divisions, and `men` is how many of the four are men. A
@@ -134,25 +135,26 @@ fn add_quartet(
   ages = age_sum(roster, quartet)
   category = category_of(roster, quartet)
   for at, division in divisions {
-    if division.takes(ages, category) {
-      (lineup, time) = fastest_order(roster, quartet) else return
+    if division.takes(ages, category) and includes(quartet, division.named) {
+      (lineup, time) = fastest_order(roster, quartet, division.named) else continue
       men = u8(head_count(roster, quartet, :male))
       found.push(Candidate { lineup, time: u32(time), division: u16(at), men })
     }
   }
 }
 
-// Returns none if these four can't cover all the strokes.
-fn fastest_order(roster: [Swimmer], quartet: Lineup) -> (Lineup, Int)? {
+// Returns none if these four can't cover all the strokes, with the named swimmers in their places.
+fn fastest_order(roster: [Swimmer], quartet: Lineup, named: Named) -> (Lineup, Int)? {
   proved require all_different(quartet)
   claim if result is some((lineup, time)) {
     can_swim(roster, lineup)
       and is_drawn_from(lineup, quartet)
+      and are_in_place(named, lineup)
       and time == hundredths(roster, lineup)
   }
 
   claim every rival: Lineup {
-    if can_swim(roster, rival) and is_drawn_from(rival, quartet) {
+    if can_swim(roster, rival) and is_drawn_from(rival, quartet) and are_in_place(named, rival) {
       result is some((_, time)) and time <= hundredths(roster, rival)
     }
   }
@@ -162,7 +164,7 @@ fn fastest_order(roster: [Swimmer], quartet: Lineup) -> (Lineup, Int)? {
     lineup = [quartet[order[0]], quartet[order[1]], quartet[order[2]], quartet[order[3]]]
     time = lineup_time(roster, lineup) else continue
     if best is some((_, fastest)) and fastest <= time { continue }
-    best = (lineup, time)
+    if follows(lineup, named) { best = (lineup, time) }
   }
 
   best

@@ -14,7 +14,7 @@ pub fn lowest_total(roster: [Swimmer], teams: [Team]) -> Int? {
       for (used, seated), total in lowest {
         for at, swimmer in roster {
           time = swimmer.times[stroke] else continue
-          if (used & (1 << at)) != 0 { continue }
+          if (used & (1 << at)) != 0 or is_kept_from(team, stroke, at) { continue }
           joined = seated.joined_by(swimmer)
           if stroke == 3 and not joined.may_enter(team) { continue }
           key = (used | (1 << at), if stroke == 3 { Seated {} } else { joined })
@@ -28,6 +28,10 @@ pub fn lowest_total(roster: [Swimmer], teams: [Team]) -> Int? {
   }
 
   lowest.values().min()
+}
+
+fn is_kept_from(team: Team, stroke: Int, swimmer: Int) -> Bool {
+  team.named[stroke] is some(named) and Int(named) != swimmer
 }
 
 type Seated { ages: Int = 0, men: Int = 0, women: Int = 0 }
@@ -56,6 +60,7 @@ pub fn checked_total(roster: [Swimmer], teams: [Team], plan: [Lineup]) -> Int {
     var seated = Seated {}
     for stroke, swimmer in plan[at] {
       if not used.add(swimmer) { panic("someone swims twice") }
+      if is_kept_from(team, stroke, swimmer) { panic("someone has a named swimmer's place") }
       total += roster[swimmer].times[stroke] else panic("someone has no time for their stroke")
       seated = seated.joined_by(roster[swimmer])
     }
@@ -132,6 +137,32 @@ pub fn random_club_with_categories(
     (sex, stroke) = (Sex.all[rng.below(2)], rng.below(4))
     for edit member in roster {
       if member.sex == sex { member.times[stroke] = none }
+    }
+  }
+
+  (roster, teams)
+}
+
+// One of those clubs, with or without categories, in which some places are named. A name is usually
+// one of the four swimmers whom the team's bracket fits, but now and then it's anyone at all.
+pub fn random_club_with_names(
+  seed: u64,
+  size: Size,
+  team_count: Size,
+) -> (List<Swimmer>, List<Team>) {
+  var rng = random.new(seed ^ 0x5555)
+  var (roster, teams) = if rng.below(2) == 0 {
+    random_club(seed, size, team_count)
+  } else {
+    random_club_with_categories(seed, size, team_count)
+  }
+
+  for at, edit team in teams {
+    named_in_four = [0, 1, 1, 2, 4][rng.below(5)]
+    turn = rng.below(4)
+    for stroke, edit place in team.named {
+      if rng.below(4) >= named_in_four { continue }
+      place = u32(if rng.below(8) == 0 { rng.below(size) } else { 4 * at + (stroke + turn) % 4 })
     }
   }
 

@@ -29,15 +29,22 @@ pub data Bracket { lowest: Int, highest: Int }
 // `choose` is any one of the others.
 pub type Category = men | women | mixed | choose
 
+// Who has to swim each stroke, by their positions in the roster. None leaves the place open.
+pub type Named = [u32?; 4]
+
+pub const all_open: Named = [none; 4]
+
 // A team with no category takes any four swimmers.
-pub data Team { name: Text, bracket: Bracket, category: Category? = none }
+pub data Team { name: Text, bracket: Bracket, category: Category? = none, named: Named = all_open }
 
 pub fn has_categories(teams: [Team]) -> Bool { teams.any(team => team.category is not none) }
 
 // All that a team asks of its four swimmers.
-pub data Division { bracket: Bracket, category: Category? = none }
+pub data Division { bracket: Bracket, category: Category? = none, named: Named = all_open }
 
-pub fn Team.division(self) -> Division { Division { bracket: @bracket, category: @category } }
+pub fn Team.division(self) -> Division {
+  Division { bracket: @bracket, category: @category, named: @named }
+}
 
 // Who swims each stroke, by their positions in the roster. A plan has a lineup for each team.
 pub type Lineup = [u32; 4]
@@ -88,6 +95,22 @@ pub fn Division.takes(self, ages: Int, category: Category?) -> Bool {
   }
 }
 
+// Whether these four include everyone who's named, on any strokes.
+pub fn includes(quartet: Lineup, named: Named) -> Bool {
+  named.all(place => if place is some(swimmer) { quartet.has(swimmer) } else { true })
+}
+
+// Whether everyone who's named has the stroke that they're named for.
+pub fn follows(lineup: Lineup, named: Named) -> Bool {
+  claim result == are_in_place(named, lineup)
+
+  for stroke, place in named {
+    if place is some(swimmer) and lineup[stroke] != swimmer { return false }
+  }
+
+  true
+}
+
 // The rules, as the proofs state them.
 
 // Every team has a legal lineup, and nobody is on two teams.
@@ -133,8 +156,13 @@ pub spec fn all_different(lineup: Lineup) -> Bool {
 
 pub spec fn is_legal(roster: [Swimmer], division: Division, lineup: Lineup) -> Bool {
   can_swim(roster, lineup)
+    and are_in_place(division.named, lineup)
     and division.bracket.lowest <= years(roster, lineup) <= division.bracket.highest
     and if division.category is some(category) { suits(roster, category, lineup) }
+}
+
+pub spec fn are_in_place(named: Named, lineup: Lineup) -> Bool {
+  every stroke in 0..4 { named[stroke] is none or named[stroke] == lineup[stroke] }
 }
 
 pub spec fn suits(roster: [Swimmer], category: Category, lineup: Lineup) -> Bool {

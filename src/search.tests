@@ -3,7 +3,8 @@ import random
 import ./clock { Time }
 import ./relay { Category, Sex }
 import ./model {
-  checked_total, lowest_total, random_club, random_club_with_categories, swimmer, team,
+  checked_total, lowest_total, random_club, random_club_with_categories, random_club_with_names,
+  swimmer, team,
 }
 
 fn best_total(roster: [Swimmer], teams: [Team]) -> Int? {
@@ -94,6 +95,51 @@ test "a team that may choose leaves the faster men to a team that can't" {
   teams = [team(120, 120, category: :choose), team(120, 120, category: :men)]
   expect best_total(men + women, teams[..1]) == 40
   expect best_total(men + women, teams) == 120
+}
+
+test "a named swimmer gets the place, though they're slower at it than at any other" {
+  stroke = each(0..4)
+  var roster = List.filled(5, swimmer(30, [10, 10, 10, 10])), teams = [team(120, 120)]
+  roster[4].times[stroke] = 90
+  teams[0].named[stroke] = 4
+  expect best_plan(roster, teams) is some(plan) and plan[0][stroke] == 4
+  expect best_total(roster, teams) == 120
+}
+
+test "four swimmers who can't follow one team's names can still fill another" {
+  roster = [swimmer(30, [none, 1, 1, 1])] + List.filled(3, swimmer(30, [1, 1, 1, 1]))
+  named = Team { ..team(120, 120), named: [0, none, none, none] }
+  found = candidates.list(roster, [named.division(), team(120, 120).division()])
+  expect found.map(candidate => candidate.division) == [1]
+}
+
+test "a name doesn't let anyone swim twice, without a time, or outside a bracket or category" {
+  var roster = List.filled(12, swimmer(30, [1, 1, 1, 1], sex: :male))
+  roster[1].times[3] = none
+  roster[2].age = 31
+  roster[3].sex = :neither
+  var teams = List.filled(2, team(120, 120, category: :choose))
+  teams[0].named[0] = 0
+  expect best_total(roster, teams) == 8
+
+  (at, stroke, named) = each((0, 1, 0), (1, 0, 0), (1, 3, 0), (1, 3, 1), (1, 3, 2), (1, 3, 3))
+  teams[at].named[stroke] = u32(named)
+  expect best_plan(roster, teams) is none
+}
+
+test "agrees with the model, on clubs with named swimmers" {
+  set_time_limit(120s)
+  (size, team_count, clubs) =
+    each((7, 1, 100), (8, 2, 200), (11, 2, 200), (12, 3, 100), (14, 3, 60))
+  var filled = 0
+  for seed in 0..clubs {
+    (roster, teams) = random_club_with_names(u64(seed), size, team_count)
+    expected = lowest_total(roster, teams)
+    expect best_total(roster, teams) == expected
+    if expected is not none { filled += 1 }
+  }
+
+  expect clubs / 10 < filled < clubs
 }
 
 test "agrees with the model on any seed" (seed: u64) {
