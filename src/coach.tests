@@ -128,11 +128,36 @@ pub fn reason(roster: [Swimmer], teams: [Team]) -> Text {
     }
   }
 
-  if teams.first_where(team => model.lowest_total(roster, [copy team]) is none) is some(team) {
-    return "no four swimmers can cover the strokes for {heading(team, "men, women or mixed")}"
+  if broken_promise(roster, teams) is some(why) { return why }
+  team = teams.first_where(team => model.lowest_total(roster, [copy team]) is none)
+    else return "each could be on its own, but not all at once"
+
+  no_four = "no four swimmers can cover the strokes for {heading(team, "men, women or mixed")}"
+  if model.lowest_total(roster, [Team { ..team, named: [none; 4] }]) is none { return no_four }
+
+  var legs = List<Text>()
+  for stroke, title in strokes {
+    if team.named[stroke] is some(at) { legs.push("{roster[at].name} on {title.lower_ascii()}") }
   }
 
-  "each could be on its own, but not all at once"
+  "{no_four} with {legs.join(" and ")}"
+}
+
+// A name that can't be followed, whoever else swims.
+fn broken_promise(roster: [Swimmer], teams: [Team]) -> Text? {
+  var places = Map<u32, Text>(), twice = List<Text>()
+  for team in teams {
+    for stroke, title in strokes {
+      at = team.named[stroke] else continue
+      place = "{title.lower_ascii()} on {team.name}"
+      is_named = "{roster[at].name} is named for"
+      if roster[at].times[stroke] is none { return "{is_named} {place}, but has no time for it" }
+      if places.get(at) is some(first) { twice.push("{is_named} both {first} and {place}") }
+      places[at] = place
+    }
+  }
+
+  twice.first()
 }
 
 fn heading(team: Team, if_choose: Str) -> Text {

@@ -1,7 +1,7 @@
 // Works out why the teams can't all be filled.
 import ./candidates
 import ./relay {
-  Category, Lineup, Sex, Stroke, Swimmer, Team, is_legal, keeps_the_rules, with_a_time,
+  Category, Division, Lineup, Sex, Stroke, Swimmer, Team, is_legal, keeps_the_rules, with_a_time,
 }
 
 part proofs/obstacle
@@ -12,13 +12,19 @@ pub table Side | sex: Sex | category: Category | one: Str {
   women        | :female  | :women             | "woman"
 }
 
-// `no_lineup` holds a position in the list of teams.
+// A swimmer who's named for a stroke on a team.
+pub data Promise { swimmer: u32, stroke: Stroke, team: Int }
+
+// A team is given by its position in the list of teams.
 pub type Obstacle =
   | few_swimmers(needed: Int, listed: Int)
   | few_of_side(side: Side, needed: Int, listed: Int)
   | few_for_stroke(stroke: Stroke, needed: Int, able: Int)
   | few_of_side_for_stroke(side: Side, stroke: Stroke, needed: Int, able: Int)
+  | named_without_time(Promise)
+  | named_twice(first: Promise, again: Promise)
   | no_lineup(team: Int)
+  | no_lineup_with_named(team: Int)
   | only_together
 
 // What the coach is told of each obstacle.
@@ -33,9 +39,23 @@ pub spec fn Obstacle.is_true(self, roster: [Swimmer], teams: [Team]) -> Bool {
     :few_of_side_for_stroke(side, stroke, needed, able) => needed == teams_of(teams, side.category)
       and able == members_with_a_time(roster, side.sex, stroke)
       and able < needed
-    :no_lineup(team) => 0 <= team < teams.size and not has_a_lineup(roster, teams[team])
-    :only_together => every team in teams { has_a_lineup(roster, team) }
+    :named_without_time(promise) => promise.is_made_in(teams)
+      and promise.swimmer < roster.size
+      and roster[promise.swimmer].times[Int(promise.stroke)] is none
+    :named_twice(first, again) => first.is_made_in(teams)
+      and again.is_made_in(teams)
+      and first.swimmer == again.swimmer
+      and (first.team != again.team or first.stroke != again.stroke)
+    :no_lineup(team) => 0 <= team < teams.size and not has_a_lineup(roster, unnamed(teams[team]))
+    :no_lineup_with_named(team) => 0 <= team < teams.size
+      and not has_a_lineup(roster, teams[team].division())
+      and has_a_lineup(roster, unnamed(teams[team]))
+    :only_together => every team in teams { has_a_lineup(roster, team.division()) }
   }
+}
+
+spec fn Promise.is_made_in(self, teams: [Team]) -> Bool {
+  0 <= @team < teams.size and teams[@team].named[Int(@stroke)] == @swimmer
 }
 
 spec fn seats_for(teams: [Team], side: Side) -> Int {
@@ -52,8 +72,8 @@ spec fn members_with_a_time(roster: [Swimmer], sex: Sex, stroke: Stroke) -> Int 
   roster.count(swimmer => swimmer.sex == sex and swimmer.times[Int(stroke)] is not none)
 }
 
-pub spec fn has_a_lineup(roster: [Swimmer], team: Team) -> Bool {
-  any lineup: Lineup { is_legal(roster, team.division(), lineup) }
+pub spec fn has_a_lineup(roster: [Swimmer], division: Division) -> Bool {
+  any lineup: Lineup { is_legal(roster, division, lineup) }
 }
 
 // Returns the simplest obstacle. It doesn't search, so it returns `only_together` even if there's
@@ -97,19 +117,49 @@ pub fn find(roster: [Swimmer], teams: [Team]) -> Obstacle {
     }
   }
 
+  made = promises(teams)
+  for promise in made {
+    time = roster[promise.swimmer].times[Int(promise.stroke)]
+    if time is none { return :named_without_time(promise) }
+  }
+
+  for again in made {
+    first = made.first_where(each => each.swimmer == again.swimmer) else panic("it's in the list")
+    if first != again { return :named_twice(first, again) }
+  }
+
   for at, team in teams {
-    if not can_fill(roster, team) { return :no_lineup(at) }
+    if can_fill(roster, team.division()) { continue }
+    is_due_to_names = team.named != relay.all_open and can_fill(roster, unnamed(team))
+    return if is_due_to_names { :no_lineup_with_named(at) } else { :no_lineup(at) }
   }
 
   :only_together
 }
 
+pub fn promises(teams: [Team]) -> List<Promise> {
+  claim every promise in result { promise.is_made_in(teams) }
+
+  var made = List<Promise>()
+  for at, team in teams {
+    for stroke in Stroke.all {
+      swimmer = team.named[Int(stroke)] else continue
+      made.push(Promise { swimmer, stroke, team: at })
+    }
+  }
+
+  made
+}
+
+// What the team would ask of its swimmers if nobody were named.
+fn unnamed(team: Team) -> Division { Division { bracket: team.bracket, category: team.category } }
+
 fn entered(teams: [Team], category: Category) -> Int {
   teams.count(team => team.category == category)
 }
 
-fn can_fill(roster: [Swimmer], team: Team) -> Bool {
-  claim result == has_a_lineup(roster, team)
+fn can_fill(roster: [Swimmer], division: Division) -> Bool {
+  claim result == has_a_lineup(roster, division)
 
-  not candidates.list(roster, [team.division()]).is_empty()
+  not candidates.list(roster, [division]).is_empty()
 }

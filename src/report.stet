@@ -1,7 +1,7 @@
 // Words the answer for the coach.
 import unicode
 import ./clock
-import ./obstacle
+import ./obstacle { Promise }
 import ./relay {
   Category, Lineup, Stroke, Swimmer, Team, age_sum, category_of, has_categories, is_legal, suits,
   lineup_time, can_be_filled, hundredths, keeps_the_rules, leg, total_time, years,
@@ -120,8 +120,16 @@ fn reason(roster: [Swimmer], teams: [Team]) -> Text {
       few_for(stroke, needed.with_noun("swimmer", "swimmers"), able)
     :few_of_side_for_stroke(side, stroke, needed, able) =>
       few_for(stroke, needed.with_noun(side.one, side.name), able)
-    :no_lineup(team) =>
-      "no four swimmers can cover the strokes for {heading(teams[team], teams[team].category)}"
+    :named_without_time(promise) =>
+      "{who(roster, promise)} is named for {place(teams, promise)}, but has no time for it"
+    :named_twice(first, again) =>
+      "{who(roster, first)} is named for both {place(teams, first)} and {place(teams, again)}"
+    :no_lineup(team) => no_four_for(teams[team])
+    :no_lineup_with_named(team) => {
+      named = obstacle.promises(teams).filter(promise => promise.team == team)
+      legs = named.map(promise => "{who(roster, promise)} on {promise.stroke.title.lower_ascii()}")
+      "{no_four_for(teams[team])} with {legs.join(" and ")}"
+    }
     :only_together => "each could be on its own, but not all at once"
   }
 }
@@ -130,14 +138,25 @@ fn few_for(stroke: Stroke, needed: Str, able: Int) -> Text {
   "it takes {needed} with a {stroke.title.lower_ascii()} time, and the roster has {able}"
 }
 
+fn no_four_for(team: Team) -> Text {
+  "no four swimmers can cover the strokes for {heading(team, team.category)}"
+}
+
+fn who(roster: [Swimmer], promise: Promise) -> Text { shown(roster[promise.swimmer].name) }
+
+fn place(teams: [Team], promise: Promise) -> Text {
+  "{promise.stroke.title.lower_ascii()} on {shown(teams[promise.team].name)}"
+}
+
+// A table of one cell makes a name safe to show, in the same way as on a card.
+fn shown(name: Str) -> Text { unicode.format_table([[name]], []).trim_suffix("\n") }
+
 fn heading(team: Team, category: Category?) -> Text {
-  // A table of one cell makes the name safe to show, in the same way as a swimmer's.
-  name = unicode.format_table([[team.name]], []).trim_suffix("\n")
   kind: Text = match category {
     none => ""
     some(:choose) => "men, women or mixed, "
     some(one) => "{one.name}, "
   }
 
-  "{name} ({kind}age sum {team.bracket.lowest} to {team.bracket.highest})"
+  "{shown(team.name)} ({kind}age sum {team.bracket.lowest} to {team.bracket.highest})"
 }

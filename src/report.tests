@@ -1,6 +1,6 @@
 import ./coach
 import ./model { lowest_total, random_club, random_club_with_categories, swimmer, team }
-import ./relay { Sex }
+import ./relay { Named, Sex }
 import ./search
 
 // A club of 30-year-olds, of whom only `able` have a time for the stroke.
@@ -120,5 +120,57 @@ test "gives the model's reason, on clubs with categories" {
   kinds = [
     " men, ", " women, ", "swimmers with", " man with", " woman with", "or mixed", "each could",
   ]
+  expect kinds.filter(kind => not reasons.contains(kind)) == []
+}
+
+// Eight 30-year-olds and Hal, who's 70 and has no butterfly time.
+fn club_with_hal() -> List<Swimmer> {
+  [swimmer(70, [1, 1, none, 1], "Hal")] + List.filled_by(8, at => swimmer(30, [1; 4], "s{at + 1}"))
+}
+
+fn naming(name: Str, highest: Int, named: Named) -> Team {
+  Team { ..team(0, highest, name), named }
+}
+
+test "a swimmer who's named without a time is blamed before one who's named twice" {
+  var teams = [naming("A", 600, [1, none, none, 1]), naming("B", 600, [none, none, 0, none])]
+  expect reason(club_with_hal(), teams) == "Hal is named for butterfly on B, but has no time for it"
+
+  teams[1].named = [none, 0, none, none]
+  expect reason(club_with_hal(), teams) == "s1 is named for both backstroke on A and freestyle on A"
+
+  teams[0].named[3] = 0
+  expect reason(club_with_hal(), teams)
+    == "Hal is named for both freestyle on A and breaststroke on B"
+}
+
+test "a team's named swimmers are only blamed if it could be filled without naming any" {
+  named: Named = [none, 2, none, 0]
+  no_four = "no four swimmers can cover the strokes for A"
+  expect reason(club_with_hal(), [naming("A", 159, named)])
+    == "{no_four} (age sum 0 to 159) with s2 on breaststroke and Hal on freestyle"
+  expect reason(club_with_hal(), [naming("A", 119, named)]) == "{no_four} (age sum 0 to 119)"
+}
+
+test "a name in a reason can't send codes to the terminal" {
+  var roster = club_with_hal()
+  roster[0].name = "Hal\u{1b}[2J"
+  named: Named = each([none, none, 0, none], [0, 0, none, none], [0, none, none, none])
+  why = reason(roster, [naming("A\u{1b}[2J", 159, named)])
+  expect why.contains("Hal") and not why.has(0x1b)
+}
+
+test "gives the model's reason, on clubs with named swimmers" {
+  set_time_limit(120s)
+  var reasons = ""
+  for seed in 0..400 {
+    (roster, teams) = model.random_club_with_names(u64(seed), 8, 2)
+    if lowest_total(roster, teams) is not none { continue }
+    expected = coach.reason(roster, teams)
+    expect no_plan(roster, teams) == "The teams can't all be filled: {expected}.\n"
+    reasons.add("{expected}.")
+  }
+
+  kinds = ["the roster has", "has no time", "for both", ").", ") with", "each could"]
   expect kinds.filter(kind => not reasons.contains(kind)) == []
 }
