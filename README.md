@@ -74,6 +74,25 @@ A (mixed, age sum 120 to 159)
 
 Nobody swims twice, even in two categories. Where a meet allows that, run it once for each event.
 
+## Naming the swimmer for a leg
+The teams file may have any of the columns `back`, `breast`, `fly` and `free`, with or without categories.
+
+```
+team,lowest,highest,fly,free
+A,160,199,,Hal
+B,240,279,Ann,
+```
+
+A name puts that swimmer on that stroke for that team, even if someone else is faster, and a blank leaves the place open. You can name one swimmer on a team, or all four. The open places are filled for the lowest total across all the teams together.
+
+Capitals and extra spaces don't matter, so `mary  JO` is Mary Jo. The card shows the roster's spelling, with no mark. A name that isn't in the roster is a mistake, and so is a second column for the same stroke.
+
+The other rules still hold. If a swimmer is named twice, or for a stroke that they have no time for, or doesn't fit the team's bracket or category, it says that the teams can't all be filled:
+
+```
+The teams can't all be filled: Hal is named for butterfly on A, but has no time for it.
+```
+
 ## Exit codes
 The exit code is 0 if it printed lineups, 1 if the teams can't all be filled, 2 for a mistake in the command or a file, and 3 if the output was lost.
 

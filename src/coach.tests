@@ -32,13 +32,25 @@ fn typed(entry: Int?, style: Int) -> Text {
   }
 }
 
-// If no team has a category, the seed decides whether there's a column for it.
-pub fn teams_sheet(seed: u64, teams: [Team]) -> Text {
+// If a column would be all blank, the seed decides whether it's there. It also decides the order of
+// the strokes' columns, and which names are typed in capitals.
+pub fn teams_sheet(seed: u64, roster: [Swimmer], teams: [Team]) -> Text {
+  var rng = random.new(seed), columns = List<Int>()
+  for stroke in 0..4 {
+    is_used = teams.any(team => team.named[stroke] is not none)
+    if is_used or rng.below(3) == 0 { columns.insert(rng.below(columns.size + 1), stroke) }
+  }
+
   has_column = seed % 2 == 0 or teams.any(team => team.category is not none)
   var sheet: Text = if has_column { "team,lowest,highest,category" } else { "team,lowest,highest" }
+  for stroke in columns { sheet.add(",{["back", "breast", "fly", "free"][stroke]}") }
   for team in teams {
     sheet.add("\n{team.name},{team.bracket.lowest},{team.bracket.highest}")
     if has_column { sheet.add(",{team.category?.name else ""}") }
+    for stroke in columns {
+      name: Text = if team.named[stroke] is some(at) { roster[at].name } else { "" }
+      sheet.add(",{if rng.below(2) == 0 { name.upper_ascii() } else { name }}")
+    }
   }
 
   sheet

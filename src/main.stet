@@ -17,6 +17,10 @@ import ./sheets
 // those gives the lowest total) or blank (any four swimmers). If any team has a category, ROSTER
 // needs a column sex, with M or male, F or female, or X for every swimmer. X can only swim on a
 // team with no category.
+//
+// TEAMS may also have any of the columns back, breast, fly and free. A name from ROSTER in one of
+// them puts that swimmer on that stroke for that team, and a blank leaves the place open. The open
+// places are filled for the lowest total.
 data Options { roster: cli.File, teams: cli.File }
 
 Options is cli.Cli { roster as "ROSTER", teams as "TEAMS" }
@@ -44,7 +48,7 @@ fn run(options: Options) -> u8 {
   roster_text = read(options.roster)
   var roster = in_file(options.roster, () => sheets.read_roster(roster_text))
   teams_text = read(options.teams)
-  teams = in_file(options.teams, () => sheets.read_teams(teams_text))
+  teams = in_file(options.teams, () => sheets.read_teams(teams_text, roster))
   if has_categories(teams) {
     roster = in_file(options.roster, () => sheets.read_roster(roster_text, with_sexes: true))
   }

@@ -75,7 +75,7 @@ test "says when the teams can't all be filled, and why" with scenarios {
 
 // Runs the command on a club's files, and checks all that it prints.
 fn check_command(seed: u64, roster: [Swimmer], teams: [Team]) {
-  with_sheets(coach.roster_sheet(seed, roster), coach.teams_sheet(seed, teams), () => {
+  with_sheets(coach.roster_sheet(seed, roster), coach.teams_sheet(seed, roster, teams), () => {
     result = run_command("roster teams")
     if model.lowest_total(roster, teams) is some(total) {
       expect result.exit_code == 0 and result.stderr == "" and result.stdout.ends_with("\n")
@@ -95,6 +95,12 @@ test "from the files to each printed line, it agrees with the model" (seed: u64)
 test "with categories too, each printed line agrees with the model" (seed: u64) with scenarios {
   set_time_limit(120s)
   (roster, teams) = model.random_club_with_categories(seed, 9, 2)
+  check_command(seed, roster, teams)
+}
+
+test "with named swimmers too, each printed line agrees with the model" (seed: u64) with scenarios {
+  set_time_limit(120s)
+  (roster, teams) = model.random_club_with_names(seed, 9, 2)
   check_command(seed, roster, teams)
 }
 
@@ -169,6 +175,29 @@ test "the help explains the columns category and sex" with scenarios {
   with_files(club, "", () => {
     help = run_command("--help").stdout
     expect ["category", "mixed", "choose", "sex", "female"].all(word => help.contains(word))
+  })
+}
+
+test "the help explains the columns that name swimmers" with scenarios {
+  with_files(club, "", () => {
+    help = run_command("--help").stdout.words().list().join(" ")
+    expect help.contains("TEAMS may also have any of the columns back, breast, fly and free")
+  })
+}
+
+test "a name that can't be followed isn't a mistake, but leaves the teams unfilled" with scenarios {
+  (teams, reason) = each(
+    ("A,0,600,hal,", "Hal is named for butterfly on A, but has no time for it"),
+    ("A,0,600,,Hal\nB,0,600,,HAL", "Hal is named for both freestyle on A and freestyle on B"),
+    (
+      "A,120,149,,Hal",
+      "no four swimmers can cover the strokes for A (age sum 120 to 149) with Hal on freestyle",
+    ),
+    ("A,0,600,,Hal\nB,240,279,,", "each could be on its own, but not all at once"),
+  )
+
+  with_sheets(club, "team,lowest,highest,fly,free\n{teams}", () => {
+    expect run_command("roster teams") == not_filled_because(reason)
   })
 }
 

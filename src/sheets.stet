@@ -3,7 +3,7 @@ import csv
 import printf
 import unicode
 import ./clock { Time }
-import ./relay { Age, Bracket, Category, Sex, Stroke, Swimmer, Team, max_age }
+import ./relay { Age, Bracket, Category, Named, Sex, Stroke, Swimmer, Team, max_age }
 
 pub data Mistake { line: Int, message: Text }
 
@@ -32,16 +32,17 @@ pub fn read_roster(text: Str, with_sexes: Bool = false) -> List<Swimmer> {
   rows.map(((name, (age, times, sex))) => Swimmer { name, age, times, sex })
 }
 
-pub fn read_teams(text: Str) -> List<Team> {
-  rows = read_rows(text, "team", ["lowest", "highest"], ["category"], row => {
-    (read_bracket(row), read_category(row))
+pub fn read_teams(text: Str, roster: [Swimmer]) -> List<Team> {
+  optional = ["category"] + Stroke.all.map(stroke => stroke.name)
+  rows = read_rows(text, "team", ["lowest", "highest"], optional, row => {
+    (read_bracket(row), read_category(row), read_named(row, roster))
   })
 
   if rows.is_empty() {
     fail Mistake { line: 1, message: "there are no teams under the header" }
   }
 
-  rows.map(((name, (bracket, category))) => Team { name, bracket, category })
+  rows.map(((name, (bracket, category, named))) => Team { name, bracket, category, named })
 }
 
 // Checks the header, and returns the name of each row that isn't blank, with what `read` makes of
@@ -169,6 +170,21 @@ fn read_category(row: Row) -> Category? {
   category = Category.from_name(text.lower_ascii())
     else fail bad_cell(row, "category", "men, women, mixed, choose or blank")
   category
+}
+
+fn read_named(row: Row, roster: [Swimmer]) -> Named {
+  var named = relay.all_open
+  for stroke in Stroke.all { named[Int(stroke)] = read_place(row, stroke, roster) }
+  named
+}
+
+// Returns the named swimmer's position in the roster, or none if the place is open.
+fn read_place(row: Row, stroke: Stroke, roster: [Swimmer]) -> u32? {
+  key = name_key(try row.cells.get(stroke.name))
+  if key.is_empty() { return none }
+  at = roster.find_where(swimmer => name_key(swimmer.name) == key)
+    else fail bad_cell(row, stroke.name, "blank or a name in the roster")
+  u32(at)
 }
 
 fn read_bracket(row: Row) -> Bracket {

@@ -8,7 +8,7 @@ fn roster_mistake(text: Str) -> Text {
 }
 
 fn teams_mistake(rows: Str) -> Text {
-  _ = read_teams("team,lowest,highest\n{rows}") catch e { return "{e.line}: {e.message}" }
+  _ = read_teams("team,lowest,highest\n{rows}", []) catch e { return "{e.line}: {e.message}" }
   "none"
 }
 
@@ -131,14 +131,14 @@ test "a column that's read can't be there twice" {
 }
 
 test "reads teams" {
-  expect read_teams("team,lowest,highest\nA,160,199\nB,200,200\n") == [
+  expect read_teams("team,lowest,highest\nA,160,199\nB,200,200\n", []) == [
     Team { name: "A", bracket: Bracket { lowest: 160, highest: 199 } },
     Team { name: "B", bracket: Bracket { lowest: 200, highest: 200 } },
   ]
 }
 
 test "reads teams with their columns in any order, and keeps the order of the rows" {
-  expect read_teams("Highest,Heat,Team,Lowest\n999,1,Z,320\n199,2,A,0\n") == [
+  expect read_teams("Highest,Heat,Team,Lowest\n999,1,Z,320\n199,2,A,0\n", []) == [
     Team { name: "Z", bracket: Bracket { lowest: 320, highest: 999 } },
     Team { name: "A", bracket: Bracket { lowest: 0, highest: 199 } },
   ]
@@ -185,26 +185,26 @@ test "blank rows and other columns make no difference" (seed: u64) {
   roster = "{header}Ann,34,31.25,,1:02.5,28\nBo,71,NT,45.00,-,39\n"
   teams = "team,lowest,highest\nA,160,199\nB,200,239\n"
   expect read_roster(cluttered(seed, roster)) == read_roster(roster)
-  expect read_teams(cluttered(seed, teams)) == read_teams(teams)
+  expect read_teams(cluttered(seed, teams), []) == read_teams(teams, [])
 }
 
 test "reads each category in any capitals, and a blank as none" {
   text =
     "team, Category ,lowest,highest\nA,men,1,2\nB,WOMEN,1,2\nC, Mixed ,1,2\nD,chOOse,1,2\nE, ,1,2"
   expected: List<Category?> = [:men, :women, :mixed, :choose, none]
-  expect read_teams(text).map(team => team.category) == expected
+  expect read_teams(text, []).map(team => team.category) == expected
 }
 
 test "any other category is a mistake" {
   word = each("m", "man", "male", "open", "-", "men women")
-  expect read_teams("team,category,lowest,highest\nA,,1,2\nB,{word},1,2") fails Mistake {
+  expect read_teams("team,category,lowest,highest\nA,,1,2\nB,{word},1,2", []) fails Mistake {
     line: 3,
     message: "category should be men, women, mixed, choose or blank, but is \"{word}\"",
   }
 }
 
 test "a second category column is a mistake, even if both are blank" {
-  expect read_teams("team,category,lowest,highest,CATEGORY\nA,,1,2,") fails Mistake {
+  expect read_teams("team,category,lowest,highest,CATEGORY\nA,,1,2,", []) fails Mistake {
     line: 1,
     message: `the header has two columns "category"`,
   }
@@ -245,4 +245,44 @@ test "there has to be one sex column, but only if sexes are read" {
   }
 
   expect read_roster(columns + header).is_empty()
+}
+
+fn named_in(teams: Str) -> List<Named> {
+  roster = read_roster("{header}Ann,34,1,,,\nMary Jo,47,1,,,\nBo,28,1,,,")
+  read_teams(teams, roster).map(team => team.named)
+}
+
+test "reads the swimmers who are named, from any of the strokes' columns in any order" {
+  expect named_in("FREE,team, Back ,lowest,highest,fly\nAnn,A,mary  JO,1,2,\n,B, ,1,2, bo ")
+    == [[1, none, none, 0], [none, none, 2, none]]
+  expect named_in("team,lowest,highest,breast\nA,1,2,Bo") == [[none, 2, none, none]]
+}
+
+test "a place is open if nothing in its cell can be seen" {
+  blank = each("", " ", "\u{a0}", "\u{200e} \u{200b}")
+  expect named_in("team,lowest,highest,fly\nA,1,2,{blank}") == [relay.all_open]
+}
+
+test "a named swimmer is found, however their name is typed" (seed: u64) {
+  var rng = random.new(seed)
+  roster = read_roster("{header}Ann,34,1,,,\n{quoted_spelling(edit rng)},34,1,,,")
+  teams = read_teams("team,lowest,highest,back\nA,1,2,{quoted_spelling(edit rng)}", roster)
+  expect teams[0].named == [1, none, none, none]
+}
+
+test "a name that isn't in the roster is a mistake" {
+  column = each("back", "breast", "fly", "free")
+  name = each("Anne", "An", "Mary", "MaryJo", "Ann Bo", "-", "NT")
+  expect named_in("team,lowest,highest,{column}\nA,1,2,Bo\n\nB,1,2,{name}") fails Mistake {
+    line: 4,
+    message: "{column} should be blank or a name in the roster, but is \"{name}\"",
+  }
+}
+
+test "a second column for a stroke is a mistake, even if both are blank" {
+  column = each("back", "breast", "fly", "free")
+  expect named_in("{column},team,lowest,highest,{column.upper_ascii()}\n,A,1,2,") fails Mistake {
+    line: 1,
+    message: "the header has two columns \"{column}\"",
+  }
 }
