@@ -497,3 +497,230 @@ test "sex is ignored if no team has a category" with scenarios {
     expect run_command("roster teams") == CommandResult { stdout: "{expected}\n" }
   })
 }
+
+// The owner's own cases for named swimmers.
+
+const club_of_ten = """
+  name,age,back,breast,fly,free
+  Ann,62,38.10,36.00,34.20,30.50
+  Bo,28,31.00,,30.25,27.10
+  Cy,33,35.55,37.45,,29.80
+  Dee,41,39.63,44.10,33.00,31.90
+  Eli,35,34.00,40.20,35.15,30.05
+  Flo,66,44.20,1:01.05,,37.00
+  Gus,58,,43.80,38.63,35.15
+  Hal,71,47.90,50.12,,38.60
+  Mary Jo,47,41.33,42.75,39.40,33.46
+  Kim,52,43.01,46.88,41.77,35.92
+  """
+
+test "Hal swims the anchor leg that he was promised" with scenarios {
+  teams = """
+    team,lowest,highest,free
+    A,160,199,Hal
+    """
+
+  expected = """
+    A (age sum 160 to 199)
+      Backstroke    Eli   35    34.00
+      Breaststroke  Ann   62    36.00
+      Butterfly     Bo    28    30.25
+      Freestyle     Hal   71    38.60
+      Together           196  2:18.85
+
+    Total time: 2:18.85
+    """
+
+  with_sheets(club_of_ten, teams, () => {
+    expect run_command("roster teams") == CommandResult { stdout: "{expected}\n" }
+  })
+}
+
+test "Ann swims butterfly on B, and the open places are filled around her" with scenarios {
+  teams = """
+    team,lowest,highest,back,breast,fly,free
+    A,120,159,,,,
+    B,240,279,,,Ann,
+    """
+
+  expected = """
+    A (age sum 120 to 159)
+      Backstroke    Bo    28    31.00
+      Breaststroke  Cy    33    37.45
+      Butterfly     Dee   41    33.00
+      Freestyle     Eli   35    30.05
+      Together           137  2:11.50
+
+    B (age sum 240 to 279)
+      Backstroke    Kim   52    43.01
+      Breaststroke  Gus   58    43.80
+      Butterfly     Ann   62    34.20
+      Freestyle     Hal   71    38.60
+      Together           243  2:39.61
+
+    Total time: 4:51.11
+    """
+
+  with_sheets(club_of_ten, teams, () => {
+    expect run_command("roster teams") == CommandResult { stdout: "{expected}\n" }
+  })
+}
+
+test "two teams in one bracket name different swimmers" with scenarios {
+  teams = """
+    team,lowest,highest,back,breast,fly,free
+    A,160,199,Eli,,,
+    B,160,199,,Cy,,Bo
+    """
+
+  expected = """
+    A (age sum 160 to 199)
+      Backstroke    Eli       35    34.00
+      Breaststroke  Ann       62    36.00
+      Butterfly     Dee       41    33.00
+      Freestyle     Mary Jo   47    33.46
+      Together               185  2:16.46
+
+    B (age sum 160 to 199)
+      Backstroke    Kim   52    43.01
+      Breaststroke  Cy    33    37.45
+      Butterfly     Gus   58    38.63
+      Freestyle     Bo    28    27.10
+      Together           171  2:26.19
+
+    Total time: 4:42.65
+    """
+
+  with_sheets(club_of_ten, teams, () => {
+    expect run_command("roster teams") == CommandResult { stdout: "{expected}\n" }
+  })
+}
+
+test "all four swimmers of a team are named" with scenarios {
+  teams = """
+    team,lowest,highest,back,breast,fly,free
+    A,120,159,Cy,Eli,Dee,Bo
+    B,200,239,,,,
+    """
+
+  expected = """
+    A (age sum 120 to 159)
+      Backstroke    Cy    33    35.55
+      Breaststroke  Eli   35    40.20
+      Butterfly     Dee   41    33.00
+      Freestyle     Bo    28    27.10
+      Together           137  2:15.85
+
+    B (age sum 200 to 239)
+      Backstroke    Kim       52    43.01
+      Breaststroke  Ann       62    36.00
+      Butterfly     Gus       58    38.63
+      Freestyle     Mary Jo   47    33.46
+      Together               219  2:31.10
+
+    Total time: 4:46.95
+    """
+
+  with_sheets(club_of_ten, teams, () => {
+    expect run_command("roster teams") == CommandResult { stdout: "{expected}\n" }
+  })
+}
+
+test "names match in any capitals and spacing, on teams with categories" with scenarios {
+  roster = """
+    name,sex,age,back,breast,fly,free
+    Ann,F,62,38.10,36.00,34.20,30.50
+    Bo,M,28,31.00,,30.25,27.10
+    Cy,M,33,35.55,37.45,,29.80
+    Dee,F,41,39.63,44.10,33.00,31.90
+    Eli,M,35,34.00,40.20,35.15,30.05
+    Flo,F,66,44.20,1:01.05,,37.00
+    Gus,M,58,,43.80,38.63,35.15
+    Hal,M,71,47.90,50.12,,38.60
+    Mary Jo,F,47,41.33,42.75,39.40,33.46
+    Kim,F,52,43.01,46.88,41.77,35.92
+    """
+
+  teams = """
+    Breast,team,category,BACK,lowest,highest
+    mary  JO,A,mixed,,120,159
+    ,B,choose, flo ,200,239
+    """
+
+  expected = """
+    A (mixed, age sum 120 to 159)
+      Backstroke    Eli      M   35    34.00
+      Breaststroke  Mary Jo  F   47    42.75
+      Butterfly     Dee      F   41    33.00
+      Freestyle     Cy       M   33    29.80
+      Together                  156  2:19.55
+
+    B (mixed, age sum 200 to 239)
+      Backstroke    Flo  F   66    44.20
+      Breaststroke  Ann  F   62    36.00
+      Butterfly     Bo   M   28    30.25
+      Freestyle     Gus  M   58    35.15
+      Together              214  2:25.60
+
+    Total time: 4:45.15
+    """
+
+  with_sheets(roster, teams, () => {
+    expect run_command("roster teams") == CommandResult { stdout: "{expected}\n" }
+  })
+}
+
+test "blank columns for the strokes change nothing" with scenarios {
+  teams = """
+    team,lowest,highest,back,breast,fly,free
+    A,120,159,,,,
+    B,240,279,,,,
+    """
+
+  expected = """
+    A (age sum 120 to 159)
+      Backstroke    Eli       35    34.00
+      Breaststroke  Cy        33    37.45
+      Butterfly     Bo        28    30.25
+      Freestyle     Mary Jo   47    33.46
+      Together               143  2:15.16
+
+    B (age sum 240 to 279)
+      Backstroke    Flo   66    44.20
+      Breaststroke  Ann   62    36.00
+      Butterfly     Dee   41    33.00
+      Freestyle     Hal   71    38.60
+      Together           240  2:31.80
+
+    Total time: 4:46.96
+    """
+
+  with_sheets(club_of_ten, teams, () => {
+    expect run_command("roster teams") == CommandResult { stdout: "{expected}\n" }
+  })
+}
+
+test "a named swimmer has to be in the roster" with scenarios {
+  teams = """
+    team,lowest,highest,fly
+    A,120,159,Bo
+    B,200,239,Anne
+    """
+
+  with_sheets(club_of_ten, teams, () => {
+    expect run_command("roster teams")
+      == refused(`teams, line 3: fly should be blank or a name in the roster, but is "Anne"`)
+  })
+}
+
+test "a stroke can't have two columns in the teams file" with scenarios {
+  teams = """
+    team,lowest,highest,free,free
+    A,160,199,Hal,
+    """
+
+  with_sheets(club_of_ten, teams, () => {
+    expect run_command("roster teams")
+      == refused(`teams, line 1: the header has two columns "free"`)
+  })
+}
