@@ -2,7 +2,8 @@
 #
 # Checks every line of a printout against the two files, and prints its total in hundredths. The
 # printout only gets to choose who swims where. Times in the roster have to be written as 75.25.
-# If there are categories, they and the sexes are the last columns, and a sex is one capital.
+# If there are categories, they and the sexes are the next columns, and a sex is one capital. Any
+# named swimmers come after the category, with a column for each stroke.
 
 function refuse(why) {
   print "line " FNR ": " why > "/dev/stderr"
@@ -48,6 +49,7 @@ FILENAME == ARGV[2] {
   highest[teams] = cell[3]
   category[teams] = cell[4]
   if (cell[4] != "") shows_sex = 1
+  for (stroke = 1; stroke <= 4; stroke++) named[teams, stroke] = cell[stroke + 4]
   next
 }
 
@@ -67,6 +69,7 @@ FILENAME == ARGV[2] {
   } else if (row <= 4) {
     if (!(($2, row) in best)) refuse($2 " has no time for this stroke")
     if (swims[$2]++) refuse($2 " swims twice")
+    if (named[team, row] != "" && named[team, row] != $2) refuse(named[team, row] " was named")
     expect_line(title[row] " " $2 (shows_sex ? " " sex[$2] : "") " " age[$2] " " written(best[$2, row]))
     men += sex[$2] == "M"
     women += sex[$2] == "F"

@@ -1,0 +1,95 @@
+#!/bin/sh
+# Runs the built program, $PROGRAM, on clubs of the real size and larger, with named swimmers on
+# twelve teams. Each takes a few seconds at most, so the time limit only catches a search that has
+# lost its way.
+set -eu
+here=$(dirname "$0")
+
+fail() { echo "club $club: $1"; exit 1; }
+
+# Writes roster.csv and teams.csv, and prints the total of one plan that keeps the rules: each team
+# takes the next four swimmers, in the order of the strokes. Of that plan's places, the first and
+# then one in `step` is named. `category` is "none", "choose", or "fixed" for the one that they suit.
+make_club() {
+  awk -v category="$1" -v size="$2" -v step="$3" -v draw="$4" '
+    function below(n) { seed = seed * 16807 % 2147483647; return seed % n }
+    BEGIN {
+      seed = draw * 1000003
+      split("women mixed men", suited, " ")
+      print "name,age,back,breast,fly,free,sex" > "roster.csv"
+      print "team,lowest,highest,category,back,breast,fly,free" > "teams.csv"
+      for (i = 0; i < size; i++) {
+        if (i % 4 == 0) pairs = below(3)
+        is_man = i % 4 < 2 * pairs
+        age = 22 + below(61)
+        row = "s" i "," age
+        for (stroke = 0; stroke < 4; stroke++) {
+          time = 2400 + 30 * age + (is_man ? 0 : 400) + below(800)
+          has_time = stroke == i % 4 || below(5) > 0
+          row = row "," (has_time ? sprintf("%d.%02d", time / 100, time % 100) : "")
+          if (stroke == i % 4 && i < 48) total += time
+        }
+        print row "," (is_man ? "M" : "F") > "roster.csv"
+        sum += age
+        names = names "," (i % step == 0 ? "s" i : "")
+        if (i % 4 == 3 && i < 48) {
+          entered = category == "fixed" ? suited[pairs + 1] : category == "none" ? "" : category
+          lowest = sum - sum % 40
+          print "t" i "," lowest "," (lowest + 39) "," entered names > "teams.csv"
+          sum = 0
+          names = ""
+        }
+      }
+      print total
+    }'
+}
+
+# Checks every line that's printed, and sets `total`.
+solve() {
+  timeout 30 "$PROGRAM" roster.csv teams.csv > out || fail "exit code $?"
+  total=$(awk -f "$here/printout.awk" roster.csv teams.csv out) || fail "the printout is wrong"
+}
+
+# Rewrites teams.csv by an awk action on each team, in which $5 to $8 are the strokes.
+edit_teams() {
+  awk -F, -v OFS=, "NR > 1 { $1 } { print }" teams.csv > edited
+  mv edited teams.csv
+}
+
+check_filled() {
+  club=$*
+  known=$(make_club "$@")
+  solve
+  [ "$total" -le "$known" ] || fail "the total is $total, but there's a plan with $known"
+
+  # Naming the freestylers that it chose, as well, gives the same total.
+  first=$total
+  edit_teams 'do getline line < "out"; while (line !~ /Freestyle/); split(line, word, " "); $8 = word[2]'
+  solve
+  [ "$total" -eq "$first" ] || fail "the total is $first, but $total with its freestylers named"
+}
+
+# The first team's backstroker is named for the last team too.
+check_named_twice() {
+  club="$* with a name twice"
+  make_club "$@" > /dev/null
+  edit_teams 'if ($1 == "t47") $5 = "s0"'
+  code=0
+  timeout 30 "$PROGRAM" roster.csv teams.csv > out || code=$?
+  [ "$code" -eq 1 ] || fail "exit code $code"
+  grep -q 's0 is named for both backstroke on t3 and backstroke on t47' out ||
+    fail "it printed $(cat out)"
+}
+
+for draw in 1 2; do
+  for category in none fixed choose; do
+    for step in 1 2 5 19; do
+      check_filled $category 48 $step $draw  # Everyone swims.
+      check_filled $category 52 $step $draw
+    done
+
+    check_named_twice $category 48 19 $draw
+  done
+done
+
+check_filled none 100 5 1
