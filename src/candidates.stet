@@ -157,17 +157,35 @@ fn fastest_order(roster: [Swimmer], quartet: Lineup, named: Named) -> (Lineup, I
     if can_swim(roster, rival) and is_drawn_from(rival, quartet) and are_in_place(named, rival) {
       result is some((_, time)) and time <= hundredths(roster, rival)
     }
+  } by {
+    is_among_the_orders(quartet, rival)
   }
 
   var best: (Lineup, Int)? = none
-  for order in orders {
-    lineup = [quartet[order[0]], quartet[order[1]], quartet[order[2]], quartet[order[3]]]
+  for at, order in orders {
+    invariant every tried in 0..at {
+      rival = arranged(quartet, orders[tried])
+      if can_swim(roster, rival) and are_in_place(named, rival) {
+        best is some((_, time)) and time <= hundredths(roster, rival)
+      }
+    }
+
+    lineup = arranged(quartet, order)
     time = lineup_time(roster, lineup) else continue
     if best is some((_, fastest)) and fastest <= time { continue }
     if follows(lineup, named) { best = (lineup, time) }
   }
 
   best
+}
+
+inline fn arranged(quartet: Lineup, order: [u8; 4]) -> Lineup {
+  [quartet[order[0]], quartet[order[1]], quartet[order[2]], quartet[order[3]]]
+}
+
+proof fn is_among_the_orders(quartet: Lineup, lineup: Lineup) {
+  require all_different(lineup), is_drawn_from(lineup, quartet)
+  claim any at in 0..24 { arranged(quartet, orders[at]) == lineup }
 }
 
 const orders: [[u8; 4]; 24] = [

@@ -26,6 +26,19 @@ pub fn best_plan(roster: [Swimmer], teams: [Team]) -> List<Lineup>? {
     }
   }
 
+  // Nobody who was promised a place loses it, or turns up in another one.
+  claim if result is some(plan) {
+    every at, team in teams {
+      every stroke in 0..4 {
+        if team.named[stroke] is some(swimmer) {
+          every other, lineup in plan {
+            every leg in 0..4 { (lineup[leg] == swimmer) == (other == at and leg == stroke) }
+          }
+        }
+      }
+    }
+  }
+
   // If there's any way to fill the teams, it finds one that's at least as fast.
   claim every rival: List<Lineup> {
     if keeps_the_rules(roster, teams, rival) {

@@ -180,6 +180,15 @@ fn read_named(row: Row, roster: [Swimmer]) -> Named {
 
 // Returns the named swimmer's position in the roster, or none if the place is open.
 fn read_place(row: Row, stroke: Stroke, roster: [Swimmer]) -> u32? {
+  claim if succeeds and result is some(at) {
+    row.cells.get(stroke.name) is some(name) and name_key(roster[at].name) == name_key(name)
+  }
+
+  // A name is never passed over.
+  claim if succeeds and row.cells.get(stroke.name) is some(name) {
+    (result is none) == name_key(name).is_empty()
+  }
+
   key = name_key(try row.cells.get(stroke.name))
   if key.is_empty() { return none }
   at = roster.find_where(swimmer => name_key(swimmer.name) == key)
