@@ -55,10 +55,11 @@ pub fn list(roster: [Swimmer], divisions: [Division]) -> List<Candidate> {
     invariant is_complete_below(found, roster, divisions, 0, 0, 0, d)
 
     for c in 0..d {
-      // The prover can find this one and the next, but they're links in the same chain.
+      // The prover can find this one, but it's a link in the same chain.
       invariant is_complete_below(found, roster, divisions, 0, 0, c, d)
 
       for b in 0..c {
+        // So is this one.
         invariant is_complete_below(found, roster, divisions, 0, b, c, d)
 
         for a in 0..b {

@@ -7,9 +7,6 @@ proof fn enough_of_side(roster: [Swimmer], teams: [Team], plan: [Lineup], side: 
 
   marks = roster.map(swimmer => if swimmer.sex == side.sex { 1 } else { 0 })
   marked_once(marks, plan)
-  prove every lineup in plan {
-    marks_in(marks, lineup) == relay.of_sex(roster, lineup, side.sex)
-  }
 
   // The prover can find this step, but it's where the four and the two come from.
   marks_needed(marks, teams, plan, side.category, 4, 2)
