@@ -101,6 +101,8 @@ A club of 48 with up to 12 teams usually takes well under a second. It never set
 
 With categories it's much the same, also when everyone is needed or there's no plan. Of 6,300 drawn clubs of up to 52 with categories, about 1 in 75 took over a second, and all but one took under 10 seconds. That one was stopped after 150 seconds. All its times were equal, nearly all its ages were even, and each of its 11 brackets was a single sum.
 
+Naming swimmers doesn't usually slow it. Of 6,000 drawn clubs of up to 52 with named swimmers, about 1 in 300 took over a second, and the slowest took 5.
+
 It looks at every group of four, in each bracket that they fit. So 100 swimmers take about a second and 100 MB (a few seconds if many plans nearly tie, and 8 seconds and 600 MB if twelve brackets overlap), and 200 take 15 seconds and 1.4 GB.
 
 The search is branch and bound (src/search.stet). Floating-point code suggests where to look (src/relaxation.stet and src/guide.stet), but only exact arithmetic can rule a plan out (src/bound.stet).
@@ -113,7 +115,8 @@ These hold for every roster and list of teams, as they were read from the files,
 - Nobody is given a stroke that they have no time for.
 - Every team has four swimmers, whose ages add up to a sum inside its bracket.
 - A men's team has four men, a women's team four women, and a mixed team two of each. A `choose` team is one of those. So X is never on a team with a category.
-- No other way to fill the teams, in their categories and brackets, has a lower total, counted exactly in hundredths.
+- Each swimmer who's named swims that stroke on that team, and has no other place.
+- No other way to fill the teams, in their categories and brackets and with the named swimmers in their places, has a lower total, counted exactly in hundredths.
 - It prints that plan's report and exits with 0 if the teams can be filled. If they can't, it prints the refusal and exits with 1.
 
 **The report** (src/report.stet)
@@ -124,16 +127,18 @@ These hold for every roster and list of teams, as they were read from the files,
 - Turning those cells and that category into a card, and whether it shows sexes, is only tested.
 
 **Why the teams can't be filled** (src/obstacle.stet). Putting it into words, and which reason comes first, is only tested.
-- A shortage of swimmers, men or women, in all or for a stroke, has the right counts. A team that's blamed has no legal lineup. Any of those rules out every plan.
-- If it says that each team could be filled on its own, each could.
+- A shortage of swimmers, men or women, in all or for a stroke, has the right counts. A swimmer who's said to be named twice, or without a time, is. A team that's blamed has no legal lineup. Any of those rules out every plan.
+- A team's named swimmers are blamed for its having no lineup if it would have one with nobody named, and only then.
+- If it says that each team could be filled on its own, each could, with its named swimmers in their places.
 
 **Times and names** (src/clock.stet and src/sheets.stet)
 - Every time from 0.01 to 99:59.99 that's written as 75, 75.2, 75.25 or 1:15.25 is read as exactly that many hundredths, and nothing else is read as a time. A time or a total that's written out stands for exactly its value.
 - No two rows of a roster have names that count as the same. Which names count as the same is only tested.
+- If a cell that names a swimmer is accepted, it gives one whose name counts as the same, and it's never taken for a blank. That it's accepted, and goes to the right team and stroke, is only tested.
 
 ## What's only tested
-- Reading the files: that each row and column ends up in the right place, the ages, sexes, brackets and categories, when `sex` is ignored, and the messages about mistakes.
+- Reading the files: that each row and column ends up in the right place, the ages, sexes, brackets, categories and named swimmers, when `sex` is ignored, and the messages about mistakes.
 - The wording and layout of what's printed, the strokes' titles, the sexes' letters, and exit codes 2 and 3.
 - That the search finishes, promptly and without a crash. Indexes and overflow that aren't proved safe are checked as it runs, so a slip there would stop it with exit code 101.
 
-On small drawn clubs, with and without categories, the tests run the whole command and check every line that it prints, or its reason for refusing, against a separate model (src/model.tests and src/coach.tests). On clubs of 36 to 100, test/large.sh checks every line against the files, and that the total doesn't depend on the order of the rows. Five of those clubs are built so that their best total is known. test/bunched.sh checks every line, under a time limit, for 121 clubs whose ages make the search hard. test/categories.sh does so for 36 clubs with twelve teams in categories, and checks that 18 more, whose men don't come out even, are refused in time.
+On small drawn clubs, with and without categories and named swimmers, the tests run the whole command and check every line that it prints, or its reason for refusing, against a separate model (src/model.tests and src/coach.tests). On clubs of 36 to 100, test/large.sh checks every line against the files, and that the total doesn't depend on the order of the rows. Five of those clubs are built so that their best total is known. test/bunched.sh checks every line, under a time limit, for 121 clubs whose ages make the search hard. test/categories.sh does so for 36 clubs with twelve teams in categories, and checks that 18 more, whose men don't come out even, are refused in time. test/named.sh checks every line for 50 clubs of 48 to 100 with named swimmers, and that 6 more, with a swimmer who's named twice, are refused in time.
