@@ -108,7 +108,7 @@ It looks at every group of four, in each bracket that they fit. So 100 swimmers 
 The search is branch and bound (src/search.stet). Floating-point code suggests where to look (src/relaxation.stet and src/guide.stet), but only exact arithmetic can rule a plan out (src/bound.stet).
 
 ## What's proved
-These hold for every roster and list of teams, as they were read from the files, whenever the command finishes and its output isn't lost. The rules that the claims name are in src/relay.stet.
+These hold for every roster and list of teams, whenever the command finishes and its output isn't lost. They start from what was read from the files, and finding the columns is only tested. If a heading in the teams file isn't recognized, its names or categories are ignored without warning, and no proof covers them. The rules that the claims name are in src/relay.stet.
 
 **The plan** (`best_plan` in src/search.stet, and `answer` in src/main.stet)
 - Nobody swims twice. "Nobody" means no row of the roster.
@@ -127,17 +127,20 @@ These hold for every roster and list of teams, as they were read from the files,
 - Turning those cells and that category into a card, and whether it shows sexes, is only tested.
 
 **Why the teams can't be filled** (src/obstacle.stet). Putting it into words, and which reason comes first, is only tested.
-- A shortage of swimmers, men or women, in all or for a stroke, has the right counts. A swimmer who's said to be named twice, or without a time, is. A team that's blamed has no legal lineup. Any of those rules out every plan.
-- A team's named swimmers are blamed for its having no lineup if it would have one with nobody named, and only then.
+- If it says that there are too few swimmers, men or women, in all or for a stroke, its counts are right.
+- If it says that a swimmer is named twice, or for a stroke that they have no time for, that's true.
+- If it blames one team, that team can't be filled even on its own. It also blames that team's named swimmers if the team could be filled with nobody named, and only then.
+- Each of those reasons is enough to rule out every plan.
 - If it says that each team could be filled on its own, each could, with its named swimmers in their places.
 
 **Times and names** (src/clock.stet and src/sheets.stet)
 - Every time from 0.01 to 99:59.99 that's written as 75, 75.2, 75.25 or 1:15.25 is read as exactly that many hundredths, and nothing else is read as a time. A time or a total that's written out stands for exactly its value.
-- No two rows of a roster have names that count as the same. Which names count as the same is only tested.
-- If a cell that names a swimmer is accepted, it gives one whose name counts as the same, and it's never taken for a blank. That it's accepted, and goes to the right team and stroke, is only tested.
+- No two rows of a roster have names that count as the same.
+- A name in the teams file is only ever matched to a swimmer whose name counts as the same. Once a stroke's column has been found, a cell in it leaves the place open only if it counts as blank.
+- Which names count as the same, or as blank, is only tested. So is that a name from the roster is accepted, and goes to the right team and stroke.
 
 ## What's only tested
-- Reading the files: that each row and column ends up in the right place, the ages, sexes, brackets, categories and named swimmers, when `sex` is ignored, and the messages about mistakes.
+- Reading the files: that each row and column ends up in the right place, the ages, sexes, brackets, categories and named swimmers, which cells mean no time, when `sex` is ignored, and the messages about mistakes.
 - The wording and layout of what's printed, the strokes' titles, the sexes' letters, and exit codes 2 and 3.
 - That the search finishes, promptly and without a crash. Indexes and overflow that aren't proved safe are checked as it runs, so a slip there would stop it with exit code 101.
 
