@@ -724,3 +724,35 @@ test "a stroke can't have two columns in the teams file" with scenarios {
       == refused(`teams, line 1: the header has two columns "free"`)
   })
 }
+
+// The owner's own cases for the five faults.
+
+test "a swimmer who's listed again with a control character is refused" with scenarios {
+  with_files("{club_of_ten}\nAnn\u{9d},62,38.10,36.00,34.20,30.50\n", "A,200,239\n", () => {
+    expect run_command("roster teams")
+      == refused(`roster, line 12: Ann\xc2\x9d is already on line 2`)
+  })
+}
+
+test "a name is found with a wide quote, a small dash or a control character" with scenarios {
+  roster = club_of_ten.replace("Mary Jo", "Mary-Jo").replace("Kim", "Kim O'Neil")
+  teams = """
+    team,lowest,highest,back,breast,free
+    A,200,239,Kim O\u{ff40}Neil,Mary\u{fe58}Jo,Hal\u{7f}
+    """
+
+  expected = """
+    A (age sum 200 to 239)
+      Backstroke    Kim O'Neil   52    43.01
+      Breaststroke  Mary-Jo      47    42.75
+      Butterfly     Dee          41    33.00
+      Freestyle     Hal          71    38.60
+      Together                  211  2:37.36
+
+    Total time: 2:37.36
+    """
+
+  with_sheets(roster, teams, () => {
+    expect run_command("roster teams") == CommandResult { stdout: "{expected}\n" }
+  })
+}
