@@ -71,22 +71,45 @@ test "nobody can be listed twice by a difference that can't be seen" {
 // One person's name in pieces, with the ways that keyboards and autocorrection write each.
 const spellings: List<List<Text>> = [
   ["Ann", "ANN", "\u{ff21}\u{ff4e}\u{ff4e}"],
-  ["-", "\u{2010}", "\u{2011}", "\u{2013}", "\u{2014}", "\u{2212}"],
+  [
+    "-",
+    "\u{2010}",
+    "\u{2011}",
+    "\u{2013}",
+    "\u{2014}",
+    "\u{2212}",
+    "\u{fe58}",
+    "\u{fe63}",
+    "\u{ff0d}",
+  ],
   ["Işık", "IŞIK"],
   [" ", "  ", "\u{a0}", "\u{3000}", "\u{200e} "],
-  ["\"", "\u{201c}", "\u{201e}", "\u{ab}"],
+  ["\"", "\u{201c}", "\u{201e}", "\u{ab}", "\u{2033}", "\u{ff02}"],
   ["İpek", "ipek", "I\u{307}PEK"],
   ["\" ", "\u{201d} ", "\u{201c} ", "\u{bb} "],
-  ["O", "o"],
-  ["'", "\u{2019}", "\u{2018}", "\u{2bc}", "\u{2bb}", "`", "\u{b4}", "\u{2032}", "\u{ff07}"],
+  ["O", "o", "O\u{9d}"],
+  [
+    "'",
+    "\u{2019}",
+    "\u{2018}",
+    "\u{2bc}",
+    "\u{2bb}",
+    "`",
+    "\u{b4}",
+    "\u{2032}",
+    "\u{ff07}",
+    "\u{ff40}",
+  ],
   ["Néil", "Ne\u{301}il", "NÉIL"],
 ]
 
 fn quoted_spelling(edit rng: random.Rng) -> Text {
   var name = ""
   for ways in spellings { name.add(ways[rng.below(ways.size)]) }
-  "\"" + name.replace("\"", "\"\"") + "\""
+  quoted(name)
 }
+
+fn quoted(cell: Str) -> Text { "\"" + cell.replace("\"", "\"\"") + "\"" }
 
 test "nobody can be listed twice, however their name is typed" (seed: u64) {
   var rng = random.new(seed)
@@ -96,13 +119,68 @@ test "nobody can be listed twice, however their name is typed" (seed: u64) {
   expect teams_mistake("{first},1,2\n{again},1,2\n").ends_with("already on line 2")
 }
 
+// Both files refuse the second name as a repeat, and a team that names one gets the other.
+fn expect_same_name(first: Str, again: Str) {
+  (one, other) = (quoted(first), quoted(again))
+  expect roster_mistake("{header}{one},34,1,,,\n{other},34,,1,,").ends_with("already on line 2")
+  expect teams_mistake("{one},1,2\n{other},1,2").ends_with("already on line 2")
+
+  roster = read_roster("{header}Bo,34,1,,,\n{one},34,1,,,")
+  expect read_teams("team,lowest,highest,back\nA,1,2,{other}", roster)[0].named[0] == 1
+}
+
+// All the characters that have one of Unicode's properties.
+fn chars_where(has_it: fn(Char) -> Bool) -> List<Char> {
+  var found = List<Char>()
+  for code in 0..0x11_0000 {
+    if Char.of(u32(code)) is some(char) and has_it(char) { found.push(char) }
+  }
+
+  found
+}
+
+test "any control character or other invisible one is overlooked, unless it's spacing" {
+  set_time_limit(120s)
+  unseen = chars_where(char => {
+    unicode.category(char) == :control or unicode.is_default_ignorable(char) or char.is_space()
+  })
+
+  for char in unseen {
+    expect_same_name("Zoë Lee", "{char}Zoë {char} Lee{char}")
+    if char.is_space() {
+      expect_same_name("Zoë Lee", "Zoë{char}Lee")
+    } else {
+      expect_same_name("Zoë Lee", "Z{char}oe{char}\u{308} Lee")
+    }
+  }
+}
+
+test "any wide or small form counts as the character that it's a form of" {
+  forms = chars_where(char => char is '\u{fe50}'..='\u{fe6b}' | '\u{ff01}'..='\u{ff60}')
+  for form in forms {
+    expect_same_name("O{unicode.nfkc("{form}")}Neil", "O{form}Neil")
+  }
+}
+
+test "names that would look the same on a card, or only differ in how primes are joined, are one" {
+  (first, again) = each(
+    ("Ann\u{1}", "Ann\u{fffd}"),
+    ("Ann\u{2033}\u{2033}", "Ann\u{2057}"),
+    ("Ann\u{2033}\u{2034}", "Ann\u{2034}\u{2033}"),
+    ("Ann\u{2032}\u{2032}", "Ann''"),
+  )
+
+  expect_same_name(first, again)
+}
+
 test "names that look different are different swimmers" {
   other = each("Ann Lee 2", "AnnLee", "Ann Lée", "Ann-Lee")
   expect read_roster("{header}Ann Lee,34,1,,,\n{other},34,1,,,\n").size == 2
 }
 
 test "a name that can't be seen is missing" {
-  expect roster_mistake("{header}\u{200e} \u{200b},34,1,,,\n") == "2: the name is missing"
+  name = each("\u{200e} \u{200b}", "\u{9d} \u{1}")
+  expect roster_mistake("{header}{name},34,1,,,\n") == "2: the name is missing"
 }
 
 test "says which cell of the roster is wrong" {
@@ -259,7 +337,7 @@ test "reads the swimmers who are named, from any of the strokes' columns in any 
 }
 
 test "a place is open if nothing in its cell can be seen" {
-  blank = each("", " ", "\u{a0}", "\u{200e} \u{200b}")
+  blank = each("", " ", "\u{a0}", "\u{200e} \u{200b}", "\u{7f}")
   expect named_in("team,lowest,highest,fly\nA,1,2,{blank}") == [relay.all_open]
 }
 
@@ -272,7 +350,7 @@ test "a named swimmer is found, however their name is typed" (seed: u64) {
 
 test "a name that isn't in the roster is a mistake" {
   column = each("back", "breast", "fly", "free")
-  name = each("Anne", "An", "Mary", "MaryJo", "Ann Bo", "-", "NT")
+  name = each("Anne", "An", "Mary", "MaryJo", "Ann Bo", "-", "NT", "\u{fffd}\u{fffd}")
   expect named_in("team,lowest,highest,{column}\nA,1,2,Bo\n\nB,1,2,{name}") fails Mistake {
     line: 4,
     message: "{column} should be blank or a name in the roster, but is \"{name}\"",
