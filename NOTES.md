@@ -1,7 +1,7 @@
 # Notes
 
 ## Open questions
-- Should it be a mistake, with exit code 2, to name a swimmer twice, or for a stroke that they have no time for? The ticket doesn't list those as mistakes, and rules 1 and 2 outrank a name. So the teams can't all be filled: it says why, and exits with 1.
+None.
 
 ## Rules that must always hold
 1. Nobody swims twice, on one team or on two, even in two categories.
@@ -14,10 +14,11 @@
 8. The reason that I'm given for unfilled teams is true.
 9. A men's team has four men, a women's team four women, and a mixed team two of each. A `choose` team is one of those, and its heading says which. X is neither a man nor a woman.
 10. In any lineups that are printed, each swimmer whom I named swims that stroke on that team. No name gets round the rules above.
+11. Two names that count as the same are never two swimmers.
 
 ## Other rules
 - An age is a whole number up to 150, which catches a year of birth. A time is from 0.01 to 99:59.99, so 0 is refused and isn't read as "no time". There's no lowest age and no shortest believable time.
-- Two swimmers, or two teams, can't have the same name, even if it differs in capitals (with or without the dot of a Turkish i), spacing, characters that can't be seen, or the style of a letter, a quote or a dash, as with O'Neil and O’Neil. Letters of different alphabets are different, even if they look alike.
+- Two swimmers, or two teams, can't have the same name, even if it differs in capitals (with or without the dot of a Turkish i), spacing, characters that can't be seen, or the style of a letter, a quote or a dash, as with O'Neil and O’Neil. That includes wide and small forms, and ″ counts as ". Tabs and line breaks are spacing, and other control characters are overlooked. So is �, which a card shows in their place, though a name of nothing but � isn't blank. Letters of different alphabets are different, even if they look alike.
 - CSV with semicolons, an older encoding or lone CRs is refused.
 - Every column that's read has to be in the header, even for a stroke that nobody swims, and only once. The teams file's `category` and strokes may be left out, but can't be there twice, even if they're blank. Columns that are ignored may share a heading. Blank rows are skipped, even above the header. Any other row has to have as many cells as the header.
 - In the teams file, a stroke's cell is blank if nothing in it can be seen. `-` and `NT` are read as names there.

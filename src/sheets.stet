@@ -129,6 +129,18 @@ fn Header.row(self, reader: csv.Reader) -> Row {
 // Names have the same key if they differ only in capitals, spacing, the style of a letter, a quote
 // or a dash, or characters that can't be seen, which often come along when a name is pasted.
 fn name_key(name: Str) -> Text {
+  // The first pass turns a control character into the mark that a card shows for it, and a double
+  // prime into two primes. It also turns a wide or small form into one that `plain` knows.
+  first = simplified(name)
+  key = simplified(first.replace(garbled, "").replace("\u{2032}\u{2032}", "\""))
+
+  // Where the mark itself is all that there is to see, the name isn't blank.
+  if key.is_empty() and name.contains(garbled) { garbled } else { key }
+}
+
+const garbled = "\u{fffd}"
+
+fn simplified(name: Str) -> Text {
   var visible = ""
   for char in name.chars {
     if not unicode.is_default_ignorable(char) { visible.push_char(plain(char)) }
