@@ -756,3 +756,110 @@ test "a name is found with a wide quote, a small dash or a control character" wi
     expect run_command("roster teams") == CommandResult { stdout: "{expected}\n" }
   })
 }
+
+test "a heading is found with a direction mark or a zero-width space beside it" with scenarios {
+  roster = """
+    name,sex,age,back,breast,fly,free
+    Ann,F,62,38.10,36.00,34.20,30.50
+    Bo,M,28,31.00,,30.25,27.10
+    Cy,M,33,35.55,37.45,,29.80
+    Dee,F,41,39.63,44.10,33.00,31.90
+    Eli,M,35,34.00,40.20,35.15,30.05
+    Flo,F,66,44.20,1:01.05,,37.00
+    Gus,M,58,,43.80,38.63,35.15
+    Hal,M,71,47.90,50.12,,38.60
+    Mary Jo,F,47,41.33,42.75,39.40,33.46
+    Kim,F,52,43.01,46.88,41.77,35.92
+    """
+
+  teams = """
+    team,\u{200e}category,lowest,highest,free\u{200b}
+    A,women,200,239,Flo
+    """
+
+  expected = """
+    A (women, age sum 200 to 239)
+      Backstroke    Mary Jo  F   47    41.33
+      Breaststroke  Ann      F   62    36.00
+      Butterfly     Dee      F   41    33.00
+      Freestyle     Flo      F   66    37.00
+      Together                  216  2:27.33
+
+    Total time: 2:27.33
+    """
+
+  with_sheets(roster, teams, () => {
+    expect run_command("roster teams") == CommandResult { stdout: "{expected}\n" }
+  })
+}
+
+test "the card's word for a stroke heads its column, in both files" with scenarios {
+  roster = club_of_ten.replace("back,breast,fly,free", "Backstroke,breaststroke,fly,FREESTYLE")
+  teams = """
+    team,lowest,highest,Butterfly,Freestyle
+    A,120,159,,Dee
+    B,240,279,Kim,
+    """
+
+  expected = """
+    A (age sum 120 to 159)
+      Backstroke    Eli   35    34.00
+      Breaststroke  Cy    33    37.45
+      Butterfly     Bo    28    30.25
+      Freestyle     Dee   41    31.90
+      Together           137  2:13.60
+
+    B (age sum 240 to 279)
+      Backstroke    Flo   66    44.20
+      Breaststroke  Ann   62    36.00
+      Butterfly     Kim   52    41.77
+      Freestyle     Hal   71    38.60
+      Together           251  2:40.57
+
+    Total time: 4:54.17
+    """
+
+  with_sheets(roster, teams, () => {
+    expect run_command("roster teams") == CommandResult { stdout: "{expected}\n" }
+  })
+}
+
+test "free and Freestyle are two columns for one stroke" with scenarios {
+  with_sheets(club_of_ten, "team,lowest,highest,free,Freestyle\nA,160,199,,Hal\n", () => {
+    expect run_command("roster teams")
+      == refused(`teams, line 1: the header has two columns "free"`)
+  })
+}
+
+// The club of ten, with another column that's blank for all but the swimmers in `cells`.
+fn club_with_column(heading: Str, cells: [(Str, Str)], others: Str = "") -> Text {
+  rows = club_of_ten.lines()
+  var sheet = "{rows[0]},{heading}\n"
+  for row in rows[1..] {
+    cell = cells.first_where(((name, _)) => row.starts_with(name))?.1 else others
+    sheet.add("{row},{cell}\n")
+  }
+
+  sheet
+}
+
+test "I'm told that Gender was ignored, but not that the roster's addresses were" with scenarios {
+  roster = club_with_column("address", [("Bo", "\"4 Mill Lane,\nUpton\"")])
+  expected = """
+    A (age sum 160 to 199)
+      Backstroke    Bo    28    31.00
+      Breaststroke  Ann   62    36.00
+      Butterfly     Dee   41    33.00
+      Freestyle     Cy    33    29.80
+      Together           164  2:09.80
+
+    Total time: 2:09.80
+    """
+
+  with_sheets(roster, "team,Gender,lowest,highest\nA,women,160,199\n", () => {
+    expect run_command("roster teams") == CommandResult {
+      stdout: "{expected}\n",
+      stderr: "medley: teams: the column \"Gender\" was ignored\n",
+    }
+  })
+}
