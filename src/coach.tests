@@ -5,13 +5,15 @@ import ./model
 import ./relay { Lineup, Sex, Swimmer, Team }
 
 const strokes: List<Text> = ["Backstroke", "Breaststroke", "Butterfly", "Freestyle"]
+const stroke_columns: List<Text> = ["back", "breast", "fly", "free"]
 
-// The seed decides the order of the columns, and how each time and sex is written.
+// The seed decides the order of the columns, and how each heading, time and sex is written.
 pub fn roster_sheet(seed: u64, roster: [Swimmer]) -> Text {
   var rng = random.new(seed), order: List<Int> = [0, 1, 2, 3, 4, 5, 6]
   rng.shuffle(edit order)
 
-  var rows: List<List<Text>> = [["name", "age", "back", "breast", "fly", "free", "sex"]]
+  var rows = List<List<Text>>()
+  rows.push(typed_headings(edit rng, ["name", "age", "back", "breast", "fly", "free", "sex"]))
   for swimmer in roster {
     var cells: List<Text> = [swimmer.name, "{swimmer.age}"]
     for time in swimmer.times { cells.push(typed(time, rng.below(3))) }
@@ -21,6 +23,21 @@ pub fn roster_sheet(seed: u64, roster: [Swimmer]) -> Text {
   }
 
   rows.map(cells => order.map(at => copy cells[at]).join(",")).join("\n")
+}
+
+// A stroke may be spelled out as on a card. Any heading may be in capitals, have a wide letter, or
+// come with spaces and things that can't be seen.
+fn typed_headings(edit rng: random.Rng, columns: [Str]) -> List<Text> {
+  extras: List<Text> = ["", "", " ", "\u{a0}", "\u{200b}", "\u{200e}", "\u{feff}", "\u{9d}"]
+  var headings = List<Text>()
+  for column in columns {
+    var word: Text = column
+    if stroke_columns.find(word) is some(at) and rng.below(2) == 0 { word = strokes[at] }
+    word = [word, word.upper_ascii(), word.replace("e", "\u{ff45}")][rng.below(3)]
+    headings.push(extras[rng.below(extras.size)] + word + extras[rng.below(extras.size)])
+  }
+
+  headings
 }
 
 fn typed(entry: Int?, style: Int) -> Text {
@@ -33,7 +50,7 @@ fn typed(entry: Int?, style: Int) -> Text {
 }
 
 // If a column would be all blank, the seed decides whether it's there. It also decides the order of
-// the strokes' columns, and which names are typed in capitals.
+// the strokes' columns, how the headings are written, and which names are typed in capitals.
 pub fn teams_sheet(seed: u64, roster: [Swimmer], teams: [Team]) -> Text {
   var rng = random.new(seed), columns = List<Int>()
   for stroke in 0..4 {
@@ -42,8 +59,11 @@ pub fn teams_sheet(seed: u64, roster: [Swimmer], teams: [Team]) -> Text {
   }
 
   has_column = seed % 2 == 0 or teams.any(team => team.category is not none)
-  var sheet: Text = if has_column { "team,lowest,highest,category" } else { "team,lowest,highest" }
-  for stroke in columns { sheet.add(",{["back", "breast", "fly", "free"][stroke]}") }
+  var headings: List<Str> = ["team", "lowest", "highest"]
+  if has_column { headings.push("category") }
+  for stroke in columns { headings.push(stroke_columns[stroke]) }
+
+  var sheet = typed_headings(edit rng, headings).join(",")
   for team in teams {
     sheet.add("\n{team.name},{team.bracket.lowest},{team.bracket.highest}")
     if has_column { sheet.add(",{team.category?.name else ""}") }

@@ -1,4 +1,5 @@
 // These tests run the real main on a simulated machine.
+import random
 import server/scenarios { CommandResult, run_command, start_command }
 import ./coach
 import ./model
@@ -102,6 +103,65 @@ test "with named swimmers too, each printed line agrees with the model" (seed: u
   set_time_limit(120s)
   (roster, teams) = model.random_club_with_names(seed, 9, 2)
   check_command(seed, roster, teams)
+}
+
+test "whatever its heading, a filled-in column isn't passed over" (heading: Text) with scenarios {
+  // No column that's read would take this cell, so there has to be a mistake or a warning.
+  set_time_limit(120s)
+  quoted = "\"" + heading.replace("\"", "\"\"") + "\""
+  with_sheets(club, "team,lowest,{quoted},highest\nA,0,,600\nB,0,?!,600", () => {
+    expect run_command("roster teams").stderr.lines().size == 1
+  })
+}
+
+test "each ignored column that's filled in gets a line, and no more" (seed: u64) with scenarios {
+  set_time_limit(120s)
+  var rng = random.new(seed)
+  var rows: List<List<Text>> = [
+    ["team", "lowest", "highest", "free"],
+    ["A", "0", "600", "Hal"],
+    ["B", ["0", "600"][rng.below(2)], "600", ""],
+  ]
+
+  plain = rows.map(row => row.join(",")).join("\n")
+  blanks: List<Text> = ["", " ", "\u{a0}", "\u{200b}"]
+  headings: List<Text> = ["Gender", "sex", "name", "FREE 2", " Notes", "Größe"] + blanks
+  var warnings = "", at = 0
+  for _ in 0..rng.below(5) {
+    at += rng.below(rows[0].size + 1 - at)
+    heading = headings[rng.below(headings.size)]
+    cells = List.filled_by(2, _ => (blanks + ["women", "-"])[rng.below(6)])
+    for row, cell in [heading] + cells { rows[row].insert(at, cell) }
+    at += 1
+
+    if cells.all(cell => blanks.has(cell)) { continue }
+    column = if blanks.has(heading) {
+      "column {at}, with no heading,"
+    } else {
+      "the column \"{heading}\""
+    }
+
+    warnings.add("medley: teams: {column} was ignored\n")
+  }
+
+  teams = rows.map(row => row.join(",")).join("\n")
+  files = [("roster", club), ("plain", plain[..]), ("teams", teams[..])]
+  scenarios.run(main, autostart: false, files: files.map(x => (x.0, x.1.bytes)), () => {
+    expected = CommandResult { ..run_command("roster plain"), stderr: warnings }
+    expect run_command("roster teams") == expected
+  })
+}
+
+test "an ignored column isn't mentioned if either file has a mistake" with scenarios {
+  (roster, row, message) = each(
+    (club, "B,,2,1,", "teams, line 3: lowest is above highest"),
+    (club, "B,men,1,2,", `roster, line 1: the header has no column "sex"`),
+    ("name", "B,,1,2,", `roster, line 1: the header has no column "age"`),
+  )
+
+  with_sheets(roster, "team,category,lowest,highest,Heat\nA,,0,600,1\n{row}", () => {
+    expect run_command("roster teams") == refused(message)
+  })
 }
 
 test "prints times on both sides of a minute, an hour and the longest" with scenarios {

@@ -208,6 +208,22 @@ test "a column that's read can't be there twice" {
     == "2: the header has two columns \"{column}\""
 }
 
+test "a stroke's two headings are one column, in either file" {
+  (short, long) = each(
+    ("back", "Backstroke"),
+    ("breast", "breaststroke"),
+    ("fly", "BUTTERFLY"),
+    ("free", "freestyle\u{200b}"),
+  )
+
+  twice = "the header has two columns \"{short}\""
+  expect roster_mistake("{long},{header}") == "1: {twice}"
+  expect read_teams("team,lowest,highest,{short},{long}\nA,1,2,,", []) fails Mistake {
+    line: 1,
+    message: twice,
+  }
+}
+
 test "reads teams" {
   expect read_teams("team,lowest,highest\nA,160,199\nB,200,200\n", []) == [
     Team { name: "A", bracket: Bracket { lowest: 160, highest: 199 } },
