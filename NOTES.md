@@ -20,7 +20,7 @@ None.
 - An age is a whole number up to 150, which catches a year of birth. A time is from 0.01 to 99:59.99, so 0 is refused and isn't read as "no time". There's no lowest age and no shortest believable time.
 - Two swimmers, or two teams, can't have the same name, even if it differs in capitals (with or without the dot of a Turkish i), spacing, characters that can't be seen, or the style of a letter, a quote or a dash, as with O'Neil and O’Neil. That includes wide and small forms, and ″ counts as ". Tabs and line breaks are spacing, and other control characters are overlooked. So is �, which a card shows in their place, though a name of nothing but � isn't blank. Letters of different alphabets are different, even if they look alike.
 - CSV with semicolons, an older encoding or lone CRs is refused.
-- Every column that's read has to be in the header, even for a stroke that nobody swims, and only once. The teams file's `category` and strokes may be left out, but can't be there twice, even if they're blank. Columns that are ignored may share a heading. Blank rows are skipped, even above the header. Any other row has to have as many cells as the header.
+- Every column that's read has to be in the header, even for a stroke that nobody swims, and only once, so `free` and `Freestyle` can't both be there. The teams file's `category` and strokes may be left out, but can't be there twice, even if they're blank. Columns that are ignored may share a heading. Blank rows are skipped, even above the header. Any other row has to have as many cells as the header.
 - In the teams file, a stroke's cell is blank if nothing in it can be seen. `-` and `NT` are read as names there.
 - A file with no teams is a mistake, but an empty roster only means that the teams can't be filled.
 - If any team has a category, every swimmer needs a sex, even one who wouldn't be picked. If none has, `sex` is a column that's ignored.

@@ -26,7 +26,7 @@ Total time: 4:48.65
 Ann is the fastest swimmer, but B can't be filled without her.
 
 ## The two files
-Both are CSV in UTF-8, with commas between the cells. In a spreadsheet, save them as "CSV UTF-8". The columns can be in any order, and others are ignored.
+Both are CSV in UTF-8, with commas between the cells. In a spreadsheet, save them as "CSV UTF-8". The columns can be in any order, and others are ignored. Headings match as names do, so capitals, extra spaces and invisible characters don't matter. A stroke's column can also be headed `backstroke`, `breaststroke`, `butterfly` or `freestyle`.
 
 ```
 name,age,back,breast,fly,free

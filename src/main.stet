@@ -11,7 +11,8 @@ import ./sheets
 //
 // ROSTER is a CSV file with the columns name, age, back, breast, fly and free. A time is written as
 // 31.25 or 1:05.20, or left blank. TEAMS is a CSV file with the columns team, lowest and highest,
-// which give the limits on the sum of a team's four ages.
+// which give the limits on the sum of a team's four ages. In both files, a stroke may be spelled
+// out as backstroke, breaststroke, butterfly or freestyle.
 //
 // TEAMS may also have a column category: men, women, mixed (two of each), choose (whichever of
 // those gives the lowest total) or blank (any four swimmers). If any team has a category, ROSTER

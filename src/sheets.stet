@@ -93,7 +93,7 @@ fn next_filled(edit reader: csv.Reader) -> Bool {
 
 fn read_header(edit reader: csv.Reader, required: [Str], optional: [Str]) -> Header {
   headings: List<Text> = if next_filled(edit reader) {
-    reader.row.map(heading => unicode.trim(heading).lower_ascii())
+    reader.row.map(heading => column_headed(heading))
   } else {
     []
   }
@@ -113,6 +113,13 @@ fn read_header(edit reader: csv.Reader, required: [Str], optional: [Str]) -> Hea
   }
 
   Header { width: headings.size, positions }
+}
+
+// Headings match as names do, and a stroke may be spelled out as it is on a card.
+fn column_headed(heading: Str) -> Text {
+  key = name_key(heading)
+  stroke = Stroke.all.first_where(stroke => name_key(stroke.title) == key) else return key
+  stroke.name
 }
 
 // A row of the wrong length may have its cells under the wrong headings, so it's refused.
