@@ -15,6 +15,7 @@ None.
 9. A men's team has four men, a women's team four women, and a mixed team two of each. A `choose` team is one of those, and its heading says which. X is neither a man nor a woman.
 10. In any lineups that are printed, each swimmer whom I named swims that stroke on that team. No name gets round the rules above.
 11. Two names that count as the same are never two swimmers.
+12. No filled-in column of my teams file is ignored without my being told.
 
 ## Other rules
 - An age is a whole number up to 150, which catches a year of birth. A time is from 0.01 to 99:59.99, so 0 is refused and isn't read as "no time". There's no lowest age and no shortest believable time.
@@ -22,6 +23,7 @@ None.
 - CSV with semicolons, an older encoding or lone CRs is refused.
 - Every column that's read has to be in the header, even for a stroke that nobody swims, and only once, so `free` and `Freestyle` can't both be there. The teams file's `category` and strokes may be left out, but can't be there twice, even if they're blank. Columns that are ignored may share a heading. Blank rows are skipped, even above the header. Any other row has to have as many cells as the header.
 - In the teams file, a stroke's cell is blank if nothing in it can be seen. `-` and `NT` are read as names there.
+- An ignored teams column is only mentioned if something in it can be seen. Each gets its own line, from left to right, before the search starts. If nothing in its heading can be seen, the line gives its position, counting from 1.
 - A file with no teams is a mistake, but an empty roster only means that the teams can't be filled.
 - If any team has a category, every swimmer needs a sex, even one who wouldn't be picked. If none has, `sex` is a column that's ignored.
 - If both files have mistakes, the roster's is given, unless it's about `sex`, which is only looked at once the teams have been read.

@@ -41,6 +41,12 @@ A,120,159
 ```
 A team's four ages have to add up to at least `lowest` and at most `highest`. For a bracket such as 320 and over, give a `highest` of 999.
 
+If a column of the teams file is ignored, but has anything in it for some team, a line on standard error says so. The output and the exit code stay the same, and the line is left out if either file has a mistake.
+
+```
+medley: teams.csv: the column "Gender" was ignored
+```
+
 ## Men's, women's and mixed teams
 The teams file may have a column `category`.
 

@@ -22,6 +22,8 @@ import ./sheets
 // TEAMS may also have any of the columns back, breast, fly and free. A name from ROSTER in one of
 // them puts that swimmer on that stroke for that team, and a blank leaves the place open. The open
 // places are filled for the lowest total.
+//
+// Other columns are ignored. If one in TEAMS has anything in it, a line on standard error says so.
 data Options { roster: cli.File, teams: cli.File }
 
 Options is cli.Cli { roster as "ROSTER", teams as "TEAMS" }
@@ -49,12 +51,16 @@ fn run(options: Options) -> u8 {
   roster_text = read(options.roster)
   var roster = in_file(options.roster, () => sheets.read_roster(roster_text))
   teams_text = read(options.teams)
-  teams = in_file(options.teams, () => sheets.read_teams(teams_text, roster))
-  if has_categories(teams) {
+  sheet = in_file(options.teams, () => sheets.read_teams(teams_text, roster))
+  if has_categories(sheet.teams) {
     roster = in_file(options.roster, () => sheets.read_roster(roster_text, with_sexes: true))
   }
 
-  answer(roster, teams)
+  for column in sheet.ignored {
+    Log.line("medley: {system.unquoted_line("{options.teams.text()}: {column} was ignored")}")
+  }
+
+  answer(roster, sheet.teams)
 }
 
 fn answer(roster: [Swimmer], teams: [Team]) -> u8 {

@@ -7,11 +7,25 @@ import ./relay { Age, Bracket, Category, Named, Sex, Stroke, Swimmer, Team, max_
 
 pub data Mistake { line: Int, message: Text }
 
-// The cells of the columns that are wanted, by their names.
-type Row { line: Int, cells: Map<Text, Text> }
+// `ignored` has the columns that aren't read, but have something in them for some team.
+pub data TeamsSheet { teams: List<Team>, ignored: List<Column> }
 
-// How many columns there are, and where the ones that are wanted are.
-type Header { width: Int, positions: Map<Text, Int> }
+// Columns are numbered from 1, and the heading is as it was typed.
+pub data Column { number: Int, heading: Text }
+
+Column is Shown {
+  fn text(self) -> Text {
+    if name_key(@heading).is_empty() { return "column {@number}, with no heading," }
+    "the column \"{@heading}\""
+  }
+}
+
+// The cells of the columns that are wanted, by their names, and the other columns that are filled
+// in.
+type Row { line: Int, cells: Map<Text, Text>, ignored: List<Column> }
+
+// The headings as they were typed, and where the columns that are wanted are.
+type Header { headings: List<Text>, positions: Map<Text, Int> }
 
 // Without `with_sexes`, the column `sex` is ignored like any other.
 pub fn read_roster(text: Str, with_sexes: Bool = false) -> List<Swimmer> {
@@ -32,9 +46,11 @@ pub fn read_roster(text: Str, with_sexes: Bool = false) -> List<Swimmer> {
   rows.map(((name, (age, times, sex))) => Swimmer { name, age, times, sex })
 }
 
-pub fn read_teams(text: Str, roster: [Swimmer]) -> List<Team> {
+pub fn read_teams(text: Str, roster: [Swimmer]) -> TeamsSheet {
   optional = ["category"] + Stroke.all.map(stroke => stroke.name)
+  var ignored = List<Column>()
   rows = read_rows(text, "team", ["lowest", "highest"], optional, row => {
+    for column in row.ignored { ignored.push_unique(column) }
     (read_bracket(row), read_category(row), read_named(row, roster))
   })
 
@@ -42,7 +58,8 @@ pub fn read_teams(text: Str, roster: [Swimmer]) -> List<Team> {
     fail Mistake { line: 1, message: "there are no teams under the header" }
   }
 
-  rows.map(((name, (bracket, category, named))) => Team { name, bracket, category, named })
+  teams = rows.map(((name, (bracket, category, named))) => Team { name, bracket, category, named })
+  TeamsSheet { teams, ignored: ignored.sorted_by(column => column.number) }
 }
 
 // Checks the header, and returns the name of each row that isn't blank, with what `read` makes of
@@ -92,27 +109,24 @@ fn next_filled(edit reader: csv.Reader) -> Bool {
 }
 
 fn read_header(edit reader: csv.Reader, required: [Str], optional: [Str]) -> Header {
-  headings: List<Text> = if next_filled(edit reader) {
-    reader.row.map(heading => column_headed(heading))
-  } else {
-    []
-  }
+  headings: List<Text> = if next_filled(edit reader) { reader.row } else { [] }
+  columns = headings.map(heading => column_headed(heading))
 
   var positions = Map<Text, Int>()
   for column in required + optional {
-    at = headings.find_where(heading => heading == column) else {
+    at = columns.find_where(each => each == column) else {
       if optional.has(column) { continue }
       fail Mistake { line: reader.line, message: "the header has no column \"{column}\"" }
     }
 
-    if headings[at + 1..].any(heading => heading == column) {
+    if columns[at + 1..].any(each => each == column) {
       fail Mistake { line: reader.line, message: "the header has two columns \"{column}\"" }
     }
 
     positions[column] = at
   }
 
-  Header { width: headings.size, positions }
+  Header { headings, positions }
 }
 
 // Headings match as names do, and a stroke may be spelled out as it is on a card.
@@ -124,13 +138,20 @@ fn column_headed(heading: Str) -> Text {
 
 // A row of the wrong length may have its cells under the wrong headings, so it's refused.
 fn Header.row(self, reader: csv.Reader) -> Row {
-  if reader.row.size != @width {
+  if reader.row.size != @headings.size {
     fail csv.ParseError { line: reader.line, kind: :wrong_cell_count }
   }
 
   var cells = Map<Text, Text>()
   for column, at in @positions { cells[column] = unicode.trim(reader.row[at]) }
-  Row { line: reader.line, cells }
+
+  var ignored = List<Column>()
+  for at, heading in @headings {
+    if @positions.values().has(at) or name_key(reader.row[at]).is_empty() { continue }
+    ignored.push(Column { number: at + 1, heading })
+  }
+
+  Row { line: reader.line, cells, ignored }
 }
 
 // Names have the same key if they differ only in capitals, spacing, the style of a letter, a quote

@@ -126,7 +126,7 @@ fn expect_same_name(first: Str, again: Str) {
   expect teams_mistake("{one},1,2\n{other},1,2").ends_with("already on line 2")
 
   roster = read_roster("{header}Bo,34,1,,,\n{one},34,1,,,")
-  expect read_teams("team,lowest,highest,back\nA,1,2,{other}", roster)[0].named[0] == 1
+  expect read_teams("team,lowest,highest,back\nA,1,2,{other}", roster).teams[0].named[0] == 1
 }
 
 // All the characters that have one of Unicode's properties.
@@ -225,14 +225,14 @@ test "a stroke's two headings are one column, in either file" {
 }
 
 test "reads teams" {
-  expect read_teams("team,lowest,highest\nA,160,199\nB,200,200\n", []) == [
+  expect read_teams("team,lowest,highest\nA,160,199\nB,200,200\n", []).teams == [
     Team { name: "A", bracket: Bracket { lowest: 160, highest: 199 } },
     Team { name: "B", bracket: Bracket { lowest: 200, highest: 200 } },
   ]
 }
 
 test "reads teams with their columns in any order, and keeps the order of the rows" {
-  expect read_teams("Highest,Heat,Team,Lowest\n999,1,Z,320\n199,2,A,0\n", []) == [
+  expect read_teams("Highest,Heat,Team,Lowest\n999,1,Z,320\n199,2,A,0\n", []).teams == [
     Team { name: "Z", bracket: Bracket { lowest: 320, highest: 999 } },
     Team { name: "A", bracket: Bracket { lowest: 0, highest: 199 } },
   ]
@@ -279,14 +279,14 @@ test "blank rows and other columns make no difference" (seed: u64) {
   roster = "{header}Ann,34,31.25,,1:02.5,28\nBo,71,NT,45.00,-,39\n"
   teams = "team,lowest,highest\nA,160,199\nB,200,239\n"
   expect read_roster(cluttered(seed, roster)) == read_roster(roster)
-  expect read_teams(cluttered(seed, teams), []) == read_teams(teams, [])
+  expect read_teams(cluttered(seed, teams), []).teams == read_teams(teams, []).teams
 }
 
 test "reads each category in any capitals, and a blank as none" {
   text =
     "team, Category ,lowest,highest\nA,men,1,2\nB,WOMEN,1,2\nC, Mixed ,1,2\nD,chOOse,1,2\nE, ,1,2"
   expected: List<Category?> = [:men, :women, :mixed, :choose, none]
-  expect read_teams(text, []).map(team => team.category) == expected
+  expect read_teams(text, []).teams.map(team => team.category) == expected
 }
 
 test "any other category is a mistake" {
@@ -343,7 +343,7 @@ test "there has to be one sex column, but only if sexes are read" {
 
 fn named_in(teams: Str) -> List<Named> {
   roster = read_roster("{header}Ann,34,1,,,\nMary Jo,47,1,,,\nBo,28,1,,,")
-  read_teams(teams, roster).map(team => team.named)
+  read_teams(teams, roster).teams.map(team => team.named)
 }
 
 test "reads the swimmers who are named, from any of the strokes' columns in any order" {
@@ -360,7 +360,7 @@ test "a place is open if nothing in its cell can be seen" {
 test "a named swimmer is found, however their name is typed" (seed: u64) {
   var rng = random.new(seed)
   roster = read_roster("{header}Ann,34,1,,,\n{quoted_spelling(edit rng)},34,1,,,")
-  teams = read_teams("team,lowest,highest,back\nA,1,2,{quoted_spelling(edit rng)}", roster)
+  teams = read_teams("team,lowest,highest,back\nA,1,2,{quoted_spelling(edit rng)}", roster).teams
   expect teams[0].named == [1, none, none, none]
 }
 

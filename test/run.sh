@@ -30,6 +30,13 @@ printf 'team,lowest,highest\nA,160,199\n' > teams.csv
 expect_exit 0 "$PROGRAM" roster.csv teams.csv
 expect_text out 'Total time: 2:07.45'
 
+# A warning that can't be written changes nothing.
+printf 'team,lowest,highest,Gender\nA,160,199,women\n' > teams.csv
+expect_exit 0 "$PROGRAM" roster.csv teams.csv
+expect_text err 'teams.csv: the column "Gender" was ignored'
+"$PROGRAM" roster.csv teams.csv > unwarned 2> /dev/full
+cmp out unwarned
+
 printf 'team,lowest,highest\nA,120,159\n' > teams.csv
 expect_exit 1 "$PROGRAM" roster.csv teams.csv
 expect_text out "The teams can't all be filled"
