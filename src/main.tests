@@ -923,3 +923,18 @@ test "I'm told that Gender was ignored, but not that the roster's addresses were
     }
   })
 }
+
+const ditto_mistake = "a quote isn't closed on this line. If it's a ditto mark, write the cell out"
+
+test "ditto marks don't swallow a team" with scenarios {
+  with_sheets(club_of_ten, "team,event,lowest,highest\nA,\",120,159\nB,\",240,279\n", () => {
+    expect run_command("roster teams") == refused("teams, line 2: {ditto_mistake}")
+  })
+}
+
+test "ditto marks don't swallow a swimmer" with scenarios {
+  roster = club_with_column("club", [("Bo", "\""), ("Cy", "\"")], others: "Otters")
+  with_files(roster, "A,120,159\n", () => {
+    expect run_command("roster teams") == refused("roster, line 3: {ditto_mistake}")
+  })
+}
