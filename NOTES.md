@@ -24,6 +24,7 @@ None.
 - Every column that's read has to be in the header, even for a stroke that nobody swims, and only once, so `free` and `Freestyle` can't both be there. The teams file's `category` and strokes may be left out, but can't be there twice, even if they're blank. Columns that are ignored may share a heading. Blank rows are skipped, even above the header. Any other row has to have as many cells as the header.
 - In the teams file, a stroke's cell is blank if nothing in it can be seen. `-` and `NT` are read as names there.
 - An ignored teams column is only mentioned if something in it can be seen. Each gets its own line, from left to right, before the search starts. If nothing in its heading can be seen, the line gives its position, counting from 1.
+- A ditto mark is pointed out even if no second one closes it, or its row seems blank. A mistake in an earlier row comes first.
 - A file with no teams is a mistake, but an empty roster only means that the teams can't be filled.
 - If any team has a category, every swimmer needs a sex, even one who wouldn't be picked. If none has, `sex` is a column that's ignored.
 - If both files have mistakes, the roster's is given, unless it's about `sex`, which is only looked at once the teams have been read.

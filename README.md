@@ -47,6 +47,10 @@ If a column of the teams file is ignored, but has anything in it for some team, 
 medley: teams.csv: the column "Gender" was ignored
 ```
 
+Don't use ditto marks (`"`), since in CSV a quote opens a cell that goes on until the next one. In either file, a quoted cell that runs over several lines is a mistake if it begins, spaces aside, with a comma or a line break. Other cells of several lines, such as an address, are read as one cell. So a stray quote with text after it, as in `"same`, can still swallow a row unnoticed, if a later cell ends with a quote.
+
+The last line needs no ending, so a file that's cut short inside its last cell may go unnoticed: `39.00` could be read as `3`.
+
 ## Men's, women's and mixed teams
 The teams file may have a column `category`.
 

@@ -3,6 +3,7 @@ import csv
 import printf
 import unicode
 import ./clock { Time }
+import ./ditto
 import ./relay { Age, Bracket, Category, Named, Sex, Stroke, Swimmer, Team, max_age }
 
 pub data Mistake { line: Int, message: Text }
@@ -77,7 +78,9 @@ fn read_rows<T: Owned>(
     }
   }
 
-  {
+  // A ditto mark garbles its row and those below, so only a mistake above it comes first.
+  mark = ditto.find(text)
+  filled = {
     var reader = csv.reader(text, ',')
     header = read_header(edit reader, [name_column] + others, optional)
     var rows = List<(Text, T)>(), lines = Map<Text, Int>()
@@ -94,9 +97,26 @@ fn read_rows<T: Owned>(
     }
 
     rows
-  } catch csv.ParseError(e) {
-    fail Mistake { line: e.line, message: "{e.kind.message()}" }
+  } catch e {
+    found = match e {
+      Mistake(own) => own
+      csv.ParseError(bad) => Mistake { line: bad.line, message: "{bad.kind.message()}" }
+    }
+
+    fail if mark is some(quote) and quote.row_line <= found.line {
+      ditto_mistake(quote)
+    } else {
+      found
+    }
   }
+
+  if mark is some(quote) { fail ditto_mistake(quote) }
+  filled
+}
+
+fn ditto_mistake(mark: ditto.Ditto) -> Mistake {
+  message = "a quote isn't closed on this line. If it's a ditto mark, write the cell out"
+  Mistake { line: mark.line, message }
 }
 
 // Moves to the next row that isn't blank, and returns false if there's none.

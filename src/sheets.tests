@@ -146,7 +146,10 @@ test "any control character or other invisible one is overlooked, unless it's sp
   })
 
   for char in unseen {
-    expect_same_name("Zoë Lee", "{char}Zoë {char} Lee{char}")
+    expect_same_name("Zoë Lee", "Zoë {char} Lee{char}")
+
+    // A cell that begins with a line break is taken for a ditto mark.
+    if char != '\n' { expect_same_name("Zoë Lee", "{char}Zoë Lee") }
     if char.is_space() {
       expect_same_name("Zoë Lee", "Zoë{char}Lee")
     } else {
