@@ -1,0 +1,43 @@
+#!/bin/sh
+# Runs the built program, $PROGRAM, on clubs of two age groups, whose brackets can only just be
+# reached by some mixes of them. The owner allows ten seconds for each, and most take a tenth of one.
+set -eu
+here=$(dirname "$0")
+
+fail() { echo "club $club: $1"; exit 1; }
+
+# Runs the program, checks every line that it prints, and sets `total`.
+solve() {
+  timeout 10 "$PROGRAM" roster.csv teams.csv > out || fail "exit code $?"
+  total=$(awk -f "$here/printout.awk" roster.csv teams.csv out) || fail "the printout is wrong"
+}
+
+# Writes the files for a club of $1, with times from the seed $2. Each stroke is estimated from the
+# freestyle time. It has $3 teams in 120 to 159, and $4 in 200 to 239.
+estimated_club() {
+  club="estimated $*"
+  awk -v size="$1" -v x="$2" 'BEGIN {
+    print "name,age,back,breast,fly,free"
+    for (i = 0; i < size; i++) {
+      age = i % 5 < 3 ? 27 + i % 4 : 68 + i % 3
+      x = x * 75 % 65537
+      t = 26 + age / 5 + x % 600 / 100
+      printf "S%d,%d,%.2f,%.2f,%.2f,%.2f\n", i, age, t + 5, t + 9, t + 3, t
+    }
+  }' > roster.csv
+  echo team,lowest,highest > teams.csv
+  add_teams "$3" 120,159
+  add_teams "$4" 200,239
+}
+
+add_teams() {
+  for team in $(seq "$1"); do echo "T${2%%,*}-$team,$2"; done >> teams.csv
+}
+
+expect_total() {
+  solve
+  [ "$total" -eq "$1" ] || fail "the total is $total, and not $1"
+}
+
+estimated_club 33 1 5 2
+expect_total 116283
