@@ -39,5 +39,31 @@ expect_total() {
   [ "$total" -eq "$1" ] || fail "the total is $total, and not $1"
 }
 
+shuffle_rows() {
+  awk -v seed="$2" '
+    function below(n) { seed = (seed + 1000003) * 16807 % 2147483647; return seed % n }
+    { at = NR == 1 ? 1 : 2 + below(NR - 1); row[NR] = row[at]; row[at] = $0 }
+    END { for (i = 1; i <= NR; i++) print row[i] }' "$1" > shuffled
+  mv shuffled "$1"
+}
+
+# It finishes, and with the same total when the rows are in an order that's drawn from $1.
+check() {
+  solve
+  shuffle_rows roster.csv "$1"
+  shuffle_rows teams.csv "$1"
+  expect_total "$total"
+}
+
 estimated_club 33 1 5 2
 expect_total 116283
+
+for draw in $(seq 30); do
+  estimated_club $((32 + draw % 5)) "$draw" $((5 - draw % 3 / 2)) 2
+  check "$draw"
+
+  # One more swimmer joins, who may be in neither group.
+  club="$club and one more"
+  echo "New,$((31 + 2 * draw)),42.00,46.00,40.00,37.00" >> roster.csv
+  check "$draw"
+done
