@@ -5,10 +5,10 @@ import ./branch { Branch, Question }
 import ./candidates { kinds_in_division }
 import ./quota { Score, Tally }
 import ./relaxation { Relaxation, Split, least_saving }
-import ./relay { Division, Swimmer, all_open }
+import ./relay { Division, Swimmer }
 
 // It may put a quota on any of the `tallies`.
-pub type Guide { tallies: List<Tally>, has_names: Bool, rises: Map<(Question, Bool), Rises> }
+pub type Guide { tallies: List<Tally>, rises: Map<(Question, Bool), Rises> }
 
 pub fn Guide.new(roster: [Swimmer], divisions: [Division] = []) -> Guide {
   // These are the swimmers over each age.
@@ -17,8 +17,7 @@ pub fn Guide.new(roster: [Swimmer], divisions: [Division] = []) -> Guide {
     tallies.push_unique(:swimmers(roster.map(other => other.age > swimmer.age)))
   }
 
-  has_names = divisions.any(division => division.named != all_open)
-  Guide { tallies: tallies + pair_tallies(divisions), has_names, rises: Map() }
+  Guide { tallies: tallies + pair_tallies(divisions), rises: Map() }
 }
 
 // With more than this, ordinary clubs spend too long on questions that settle nothing.
@@ -69,8 +68,8 @@ const trial_overhead = 1000
 pub fn Guide.choose(edit self, relaxation: Relaxation, branch: Branch, limit: Int) -> Split? {
   var splits = @tallies.filter_map(tally => relaxation.quota_split(tally, branch))
   splits.append(relaxation.splits(branch))
-  earliest = try splits.map(split => @stage(split.question)).min()
-  splits.retain(split => @stage(split.question) == earliest)
+  earliest = try splits.map(split => stage(split.question)).min()
+  splits.retain(split => stage(split.question) == earliest)
 
   // With nothing else to go by, it asks who swims at all, and takes the most even split.
   splits.sort_by(split => (split.question is not :about(_, :swims), -min(split.yes, split.no)))
@@ -114,16 +113,15 @@ fn moved(split: Split, answer: Bool) -> F64 {
 }
 
 // Quotas come first. If a blend needs half of an old swimmer, then ruling her out only brings
-// in half of another. Who swims which stroke comes next. That settles the total, and there may be
-// very many ways to deal the same swimmers into teams.
+// in half of another. Teammates come last, since there may be very many ways to deal the same
+// swimmers into teams.
 //
-// With named swimmers, who swims in which division is asked just as early. Otherwise, where times
-// tie, it can try every way to share out the strokes before it finds that the ages don't fit.
-fn Guide.stage(self, question: Question) -> Int {
+// Strokes and divisions compete. If times tie, or each stroke is estimated from one time, there are
+// very many ways to share out the strokes, and none of them shows that the ages don't fit.
+fn stage(question: Question) -> Int {
   match question {
     :meets(_) => 0
-    :about(_, :swims | :stroke(_)) => 1
-    :about(_, :division(_)) => if @has_names { 1 } else { 2 }
-    :about(_, :teammate(_)) => 3
+    :about(_, :swims | :stroke(_) | :division(_)) => 1
+    :about(_, :teammate(_)) => 2
   }
 }
