@@ -30,6 +30,25 @@ estimated_club() {
   add_teams "$4" 200,239
 }
 
+# The same for a club with varied times, and $3, $4 and $5 teams that may choose in 120 to 159, 160
+# to 199 and 200 to 239. It has $6 swimmers aged 30, who can make a team without an old one.
+choosing_club() {
+  club="choosing $*"
+  awk -v size="$1" -v x="$2" -v thirty="$6" 'BEGIN {
+    print "name,age,back,breast,fly,free,sex"
+    for (i = 0; i < size; i++) {
+      age = i < thirty ? 30 : i < 27 ? 24 + i % 6 : 64 + i % 6
+      printf "S%d,%d", i, age
+      for (s = 0; s < 4; s++) { x = x * 75 % 65537; printf ",%.2f", 26 + age / 5 + x % 600 / 100 }
+      print (i < 9 ? i < 6 : i % 5 < 2) ? ",M" : ",F"
+    }
+  }' > roster.csv
+  echo team,lowest,highest,category > teams.csv
+  add_teams "$3" 120,159,choose
+  add_teams "$4" 160,199,choose
+  add_teams "$5" 200,239,choose
+}
+
 add_teams() {
   for team in $(seq "$1"); do echo "T${2%%,*}-$team,$2"; done >> teams.csv
 }
@@ -67,3 +86,6 @@ for draw in $(seq 30); do
   echo "New,$((31 + 2 * draw)),42.00,46.00,40.00,37.00" >> roster.csv
   check "$draw"
 done
+
+choosing_club 41 6 4 3 2 9
+expect_total 128702
