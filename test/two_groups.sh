@@ -89,3 +89,12 @@ done
 
 choosing_club 41 6 4 3 2 9
 expect_total 128702
+
+for draw in $(seq 30); do
+  choosing_club $((41 + draw % 3)) "$draw" $((4 - draw % 5 / 4)) 3 2 $((9 + draw % 4 / 2))
+  check "$draw"
+
+  club="$club and one more"
+  echo "New,$((31 + 2 * draw)),36.00,36.00,36.00,36.00,F" >> roster.csv
+  check "$draw"
+done
