@@ -15,13 +15,15 @@ type Column = spare(row: Int) | lineup(Candidate) | barred
 
 // What the rules forbid is allowed at the cost `penalty`, so that there's always a solution, and a
 // branch can start from its parent's. `spare_rows` has the rows in which each spare column has a
-// one. `kind_rows` has those of each kind of lineup, apart from its swimmers' rows. A row that's
-// listed twice has a two.
+// one. `class_rows` has those of each class of lineup, apart from its swimmers' rows. A row that's
+// listed twice has a two. Kinds of lineup that no quota tells apart share a class, which `class_of`
+// gives, so that a step takes no longer for there being many kinds.
 pub type Relaxation {
   simplex: Simplex,
   basis: List<Column>,
   spare_rows: List<List<Int>>,
-  kind_rows: List<List<Int>>,
+  class_rows: List<List<Int>>,
+  class_of: List<u32>,
   swimmers: Size,
   first_quota: Size,
   teams: Size,
@@ -43,11 +45,12 @@ pub fn Relaxation.new(swimmers: Size, division_of: [u32], ceiling: Int) -> Relax
     totals[swimmers + Int(division)] += 1.0
   }
 
-  kinds = kinds_in_division * (totals.size - swimmers)
+  divisions = totals.size - swimmers
   Relaxation {
     basis: List.filled_by(totals.size, row => Column.spare(row)),
     spare_rows: List.filled_by(totals.size, row => [row]),
-    kind_rows: List.filled_by(kinds, kind => [swimmers + kind / kinds_in_division]),
+    class_rows: List.filled_by(divisions, division => [swimmers + division]),
+    class_of: List.filled_by(kinds_in_division * divisions, kind => u32(kind / kinds_in_division)),
     swimmers,
     first_quota: totals.size,
     simplex: Simplex(totals),
@@ -99,8 +102,18 @@ fn Relaxation.limit_lineups(edit self, row: Int, scores: [Score], quota: Quota) 
   limited = scores.map(score => if is_at_least { max_score - score } else { Int(score) })
   most = if is_at_least { max_score * @teams - quota.count } else { quota.count }
 
+  // Each class is divided into one for each entry that its kinds have in the new row.
+  var divided = List<List<Int>>(), positions = Map<(u32, Int), u32>()
+  for kind, edit class in @class_of {
+    entry = limited[kind]
+    class = positions.get_or_insert_by((class, entry), () => {
+      divided.push(@class_rows[class] + List.filled(entry, row))
+      u32(divided.size - 1)
+    })
+  }
+
+  @class_rows = divided
   var slots = List<Int>()
-  for kind, edit rows in @kind_rows { rows.grow_by(limited[kind], row) }
   for slot, column in @basis {
     if column is :lineup(candidate) { slots.grow_by(limited[candidate.kind()], slot) }
   }
@@ -154,21 +167,21 @@ fn Relaxation.is_spare_free(self, row: Int, branch: Branch) -> Bool {
 
 // Takes the best from each stretch of the pool. The best overall would all share a few swimmers.
 fn Relaxation.shortlist(self, pool: [Candidate]) -> List<Candidate> {
-  kind_costs = @kind_costs()
-  pool.chunks(pool.size / 1000 + 1).filter_map(stretch => @best_of(stretch, kind_costs))
+  class_costs = @class_costs()
+  pool.chunks(pool.size / 1000 + 1).filter_map(stretch => @best_of(stretch, class_costs))
 }
 
-// What each kind adds to a lineup's reduced cost.
-fn Relaxation.kind_costs(self) -> List<F64> {
-  @kind_rows.map(rows => @simplex.reduced_cost(rows, 0.0))
+// What each class adds to a lineup's reduced cost.
+fn Relaxation.class_costs(self) -> List<F64> {
+  @class_rows.map(rows => @simplex.reduced_cost(rows, 0.0))
 }
 
 // Returns the candidate that would lower the cost fastest, if any would.
-fn Relaxation.best_of(self, pool: [Candidate], kind_costs: [F64]) -> Candidate? {
+fn Relaxation.best_of(self, pool: [Candidate], class_costs: [F64]) -> Candidate? {
   var best: Candidate? = none, lowest = -least_saving
   for candidate in pool {
     reduced = @simplex.reduced_cost(swimmer_rows(candidate), F64(candidate.time))
-      + kind_costs[candidate.kind()]
+      + class_costs[@class(candidate)]
     if reduced < lowest { (best, lowest) = (candidate, reduced) }
   }
 
@@ -183,8 +196,8 @@ fn Relaxation.improve(edit self, shortlist: [Candidate], branch: Branch) -> Bool
     }
   }
 
-  candidate = @best_of(shortlist, @kind_costs()) else return false
-  rows = swimmer_rows(candidate)[..] + @kind_rows[candidate.kind()]
+  candidate = @best_of(shortlist, @class_costs()) else return false
+  rows = swimmer_rows(candidate)[..] + @class_rows[@class(candidate)]
   @bring_in(:lineup(candidate), rows, F64(candidate.time))
 }
 
@@ -193,6 +206,8 @@ fn Relaxation.bring_in(edit self, column: Column, rows: [Int], cost: F64) -> Boo
   @basis[slot] = column
   true
 }
+
+inline fn Relaxation.class(self, candidate: Candidate) -> u32 { @class_of[candidate.kind()] }
 
 inline fn swimmer_rows(candidate: Candidate) -> [Int; 4] {
   [a, b, c, d] = candidate.lineup
