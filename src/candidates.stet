@@ -1,19 +1,36 @@
 // Lists the lineups that the search chooses among. Four swimmers have the same age sum and
 // category whoever swims what, so only their fastest order is worth keeping, of those that have
 // the named swimmers in their places.
+import ./generations { Generation, Mix, mixes }
 import ./relay {
   Division, Lineup, Swimmer, age_sum, category_of, head_count, lineup_time, all_different, can_swim,
   hundredths, is_drawn_from, is_legal, years, Named, are_in_place, follows, includes,
 }
 
-// `division` is a position in the list of divisions, and `men` is how many of the four are men. A
-// large roster has millions of these, so the fields are narrow.
-pub data Candidate { lineup: Lineup, time: u32, division: u16, men: u8 = 0 }
+// `division` is a position in the list of divisions, `men` is how many of the four are men, and
+// `mix` says which generations they're from. A large roster has millions of these, so the fields
+// are narrow.
+pub data Candidate { lineup: Lineup, time: u32, division: u16, men: u8 = 0, mix: Mix = 0 }
 
-// Candidates are of the same kind if they have the same division and the same number of men.
-pub const kinds_in_division = 5
+// Candidates are of the same kind if they have the same division, mix of generations and number of
+// men.
+pub data Kind { division: Int, mix: Int, men: Int }
 
-pub fn Candidate.kind(self) -> u32 { u32(@division) * kinds_in_division + @men }
+const kinds_in_mix = 5
+pub const kinds_in_division = mixes * kinds_in_mix
+
+// A position in `all_kinds`.
+pub fn Candidate.kind(self) -> u32 {
+  u32(@division) * kinds_in_division + u32(@mix) * kinds_in_mix + @men
+}
+
+pub fn all_kinds(divisions: Size) -> List<Kind> {
+  List.filled_by(divisions * kinds_in_division, at => Kind {
+    division: at / kinds_in_division,
+    mix: at / kinds_in_mix % mixes,
+    men: at % kinds_in_mix,
+  })
+}
 
 pub fn Candidate.has(self, swimmer: u32) -> Bool {
   @lineup[0] == swimmer or @lineup[1] == swimmer or @lineup[2] == swimmer or @lineup[3] == swimmer
@@ -50,6 +67,7 @@ pub fn list(roster: [Swimmer], divisions: [Division]) -> List<Candidate> {
 
   var found = List<Candidate>()
   size = u32(roster.size)
+  generation_of = generations.of(roster)
   for d in 0..size {
     // Each loop has covered the quartets that come before its position.
     invariant is_complete_below(found, roster, divisions, 0, 0, 0, d)
@@ -65,7 +83,7 @@ pub fn list(roster: [Swimmer], divisions: [Division]) -> List<Candidate> {
         for a in 0..b {
           invariant is_complete_below(found, roster, divisions, a, b, c, d)
 
-          add_quartet(edit found, roster, divisions, [a, b, c, d])
+          add_quartet(edit found, roster, generation_of, divisions, [a, b, c, d])
         }
       }
     }
@@ -119,6 +137,7 @@ spec fn in_order(lineup: Lineup) -> Lineup {
 fn add_quartet(
   edit found: List<Candidate>,
   roster: [Swimmer],
+  generation_of: [Generation],
   divisions: [Division],
   quartet: Lineup,
 ) {
@@ -139,7 +158,8 @@ fn add_quartet(
     if division.takes(ages, category) and includes(quartet, division.named) {
       (lineup, time) = fastest_order(roster, quartet, division.named) else continue
       men = u8(head_count(roster, quartet, :male))
-      found.push(Candidate { lineup, time: u32(time), division: u16(at), men })
+      mix = generations.mix(generation_of, quartet)
+      found.push(Candidate { lineup, time: u32(time), division: u16(at), men, mix })
     }
   }
 }

@@ -35,3 +35,11 @@ test "every four swimmers are listed once" {
   (size, quartets) = each((0, 0), (3, 0), (4, 1), (5, 5), (10, 210))
   expect list(List.filled(size, swimmer(30, [1, 1, 1, 1])), [any_age]).size == quartets
 }
+
+test "a candidate's kind has its division, its mix of generations and its men" {
+  roster = [30, 30, 30, 30, 70].map(age => swimmer(age, [1, 1, 1, 1], sex: :male))
+  young = Division { bracket: Bracket { lowest: 0, highest: 159 } }
+  old = Division { bracket: Bracket { lowest: 160, highest: 199 } }
+  expect list(roster, [young, old]).map(candidate => all_kinds(2)[candidate.kind()])
+    == [Kind { division: 0, mix: 0, men: 4 }] + List.filled(4, Kind { division: 1, mix: 1, men: 4 })
+}

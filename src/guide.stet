@@ -2,8 +2,9 @@
 // take thousands of times as long. So it remembers how much each answer has raised the relaxation's
 // cost, and prefers questions that raise it on both sides.
 import ./branch { Branch, Question }
-import ./candidates { kinds_in_division }
-import ./quota { Score, Tally }
+import ./candidates { Kind, all_kinds }
+import ./generations { mixes }
+import ./quota { Tally }
 import ./relaxation { Relaxation, Split, least_saving }
 import ./relay { Division, Swimmer }
 
@@ -17,7 +18,10 @@ pub fn Guide.new(roster: [Swimmer], divisions: [Division] = []) -> Guide {
     tallies.push_unique(:swimmers(roster.map(other => other.age > swimmer.age)))
   }
 
-  Guide { tallies: tallies + pair_tallies(divisions), rises: Map() }
+  Guide {
+    tallies: tallies + pair_tallies(divisions) + mix_tallies(roster, divisions),
+    rises: Map(),
+  }
 }
 
 // With more than this, ordinary clubs spend too long on questions that settle nothing.
@@ -45,15 +49,40 @@ fn pair_tallies(divisions: [Division]) -> List<Tally> {
 // Counts the pairs of men on the teams that may choose, if their brackets start at `start` or
 // below.
 fn pairs_up_to(start: Int, divisions: [Division]) -> Tally {
-  var scores = List<Score>()
-  for division in divisions {
-    is_counted = division.category == :choose and division.bracket.lowest <= start
-    for men in 0..kinds_in_division {
-      scores.push(if is_counted { men / 2 } else { 0 })
+  count_pairs(all_kinds(divisions.size), kind => {
+    division = divisions[kind.division]
+    division.category == :choose and division.bracket.lowest <= start
+  })
+}
+
+// If ages come in bunches, a bracket may take just a few mixes of them, such as four swimmers of
+// 30, or three who are younger and one of 70. A blend can fill a team and a half with one mix, or
+// give its teams an odd number of men, and whoever is ruled out, it does the same with someone
+// else. So each division's lineups of each mix are counted, and so are their pairs of men if it may
+// choose.
+fn mix_tallies(roster: [Swimmer], divisions: [Division]) -> List<Tally> {
+  if generations.of(roster).all(generation => generation == 0) { return [] }
+
+  kinds = all_kinds(divisions.size)
+  var tallies = List<Tally>()
+  for at, division in divisions {
+    for mix in 0..mixes {
+      tallies.push(count_lineups(kinds, kind => kind.division == at and kind.mix == mix))
+      if division.category == :choose {
+        tallies.push(count_pairs(kinds, kind => kind.division == at and kind.mix == mix))
+      }
     }
   }
 
-  :lineups(scores)
+  tallies
+}
+
+fn count_lineups(kinds: [Kind], is_counted: fn(Kind) -> Bool) -> Tally {
+  :lineups(kinds.map(kind => if is_counted(kind) { 1 } else { 0 }))
+}
+
+fn count_pairs(kinds: [Kind], is_counted: fn(Kind) -> Bool) -> Tally {
+  :lineups(kinds.map(kind => if is_counted(kind) { kind.men / 2 } else { 0 }))
 }
 
 // Each rise is divided by how much of the swimmer had to change sides.

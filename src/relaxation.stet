@@ -4,7 +4,7 @@
 // It's worked in floating point, so the search takes all of that as advice, and trusts none of it.
 import ./bound { Price, max_price, parts }
 import ./branch { Branch, Question, Topic }
-import ./candidates { Candidate, kinds_in_division }
+import ./candidates { Candidate, all_kinds }
 import ./quota { Quota, Score, Tally, max_score }
 import ./simplex { Simplex }
 
@@ -50,7 +50,7 @@ pub fn Relaxation.new(swimmers: Size, division_of: [u32], ceiling: Int) -> Relax
     basis: List.filled_by(totals.size, row => Column.spare(row)),
     spare_rows: List.filled_by(totals.size, row => [row]),
     class_rows: List.filled_by(divisions, division => [swimmers + division]),
-    class_of: List.filled_by(kinds_in_division * divisions, kind => u32(kind / kinds_in_division)),
+    class_of: all_kinds(divisions).map(kind => u32(kind.division)),
     swimmers,
     first_quota: totals.size,
     simplex: Simplex(totals),

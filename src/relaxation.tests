@@ -78,7 +78,7 @@ test "either answer about the kinds of lineup does away with a blend" {
   fast = [lineup([0, 1, 3, 4], 100), lineup([1, 2, 5, 6], 100), lineup([2, 0, 7, 8], 100)]
   slow = [Candidate { ..lineup([9, 10, 11, 12], 200), men: 2 }, lineup([14, 10, 11, 12], 250)]
   (branch, blended) = two_teams(fast[..] + slow)
-  pairs = Tally.lineups([0, 0, 1, 0, 2])
+  pairs = Tally.lineups(all_kinds(1).map(kind => [0, 0, 1, 0, 2][kind.men]))
   split = blended.quota_split(pairs, branch) else panic("half of a pair of men swims")
   expect split.question == :meets(Quota { tally: pairs, sense: :at_least, count: 1 })
 

@@ -142,6 +142,25 @@ test "agrees with the model, on clubs with named swimmers" {
   expect clubs / 10 < filled < clubs
 }
 
+test "agrees with the model, on clubs of two age groups" {
+  set_time_limit(120s)
+  var filled = 0
+  for seed in 0..60 {
+    var (roster, teams) = random_club_with_categories(u64(seed), 13, 3)
+    var rng = random.new(u64(seed))
+    for edit member in roster { member.age = [29, 30, 30, 31, 69, 70][rng.below(6)] }
+    for at, edit each in teams {
+      each.bracket = [team(120, 159), team(160, 199)][at / 2].bracket
+    }
+
+    expected = lowest_total(roster, teams)
+    expect best_total(roster, teams) == expected
+    if expected is not none { filled += 1 }
+  }
+
+  expect 5 < filled < 60
+}
+
 test "agrees with the model on any seed" (seed: u64) {
   set_time_limit(120s)
   (roster, teams) = random_club(seed, 9, 2)
