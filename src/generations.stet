@@ -7,7 +7,10 @@ const most_generations = 4
 pub type Generation = Int where 0 <= it < most_generations
 
 // A smaller gap between two ages doesn't part generations.
-const least_gap = 5
+const least_gap = 3
+
+// Ages come in bunches if gaps of at least this take up half of their range.
+const wide_gap = 5
 
 // The step from one swimmer's age up to the next. `parted` is how many swimmers are on the side
 // that has fewer.
@@ -25,7 +28,8 @@ pub fn of(roster: [Swimmer]) -> List<Generation> {
   }
 
   // Ages that are spread out leave a few gaps by chance, and heeding those slows the search.
-  if 2 * gaps.sum(gap => gap.years) < range { gaps.clear() }
+  empty_years = gaps.map(gap => gap.years).filter(years => years >= wide_gap).sum()
+  if 2 * empty_years < range { gaps.clear() }
 
   gaps.sort_by(gap => -gap.years * gap.parted)
   gaps.truncate(most_generations - 1)

@@ -5,6 +5,7 @@ fn of_ages(ages: [Age]) -> List<Generation> { of(ages.map(age => swimmer(age, [1
 test "each bunch of ages is a generation, and so is a swimmer who's in neither" {
   expect of_ages([70, 27, 30, 68, 29]) == [1, 0, 0, 1, 0]
   expect of_ages([70, 27, 45, 30, 68, 29]) == [2, 0, 1, 0, 2, 0]
+  expect of_ages([70, 27, 33, 30, 68, 29]) == [2, 0, 1, 0, 2, 0]
 }
 
 test "ages that are spread out are one generation, though they have a gap" {
