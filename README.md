@@ -95,7 +95,7 @@ B,240,279,Ann,
 
 A name puts that swimmer on that stroke for that team, even if someone else is faster, and a blank leaves the place open. You can name one swimmer on a team, or all four. The open places are filled for the lowest total across all the teams together.
 
-Capitals and extra spaces don't matter, so `mary  JO` is Mary Jo. The card shows the roster's spelling, with no mark. A name that isn't in the roster is a mistake, and so is a second column for the same stroke.
+Capitals, extra spaces, invisible characters and the style of a quote or a dash don't matter, so `mary  JO` is Mary Jo. The card shows the roster's spelling, with no mark. A name that isn't in the roster is a mistake, and so is a second column for the same stroke.
 
 The other rules still hold. If a swimmer is named twice, or for a stroke that they have no time for, or doesn't fit the team's bracket or category, it says that the teams can't all be filled:
 
@@ -107,18 +107,25 @@ The teams can't all be filled: Hal is named for butterfly on A, but has no time 
 The exit code is 0 if it printed lineups, 1 if the teams can't all be filled, 2 for a mistake in the command or a file, and 3 if the output was lost.
 
 ## How long it takes
-A club of 48 with up to 12 teams usually takes well under a second. It never settles for less than the best, so no time is promised, but the slowest of some 20,000 drawn clubs of up to 50 took 11 seconds. The slow ones have many equal times, or brackets that overlap or are very narrow.
+A club of up to about 50, with up to 12 teams, usually takes a tenth of a second. It never settles for less than the best, so no time is promised. These are the times for drawn clubs, with and without categories and named swimmers, counting those that have no plan.
 
-With categories it's much the same, also when everyone is needed or there's no plan. Of 6,300 drawn clubs of up to 52 with categories, about 1 in 75 took over a second, and all but one took under 10 seconds. That one was stopped after 150 seconds. All its times were equal, nearly all its ages were even, and each of its 11 brackets was a single sum.
+| Kind of club | Drawn | Over a second | Slowest |
+|-|-:|-:|-:|
+| Ages spread out, varied times and the usual brackets | 1,000 | 2 | 4 s |
+| Two age groups, with several teams in 120 to 159, and varied or estimated times | 8,000 | 0 | 0.6 s |
+| Other clubs of two or three age groups, in the usual brackets | 5,000 | 1 | 8 s |
+| Equal, nearly equal or estimated times, often in brackets of ten years or of a single sum | 1,000 | 32 | 24 s |
 
-Naming swimmers doesn't usually slow it. Of 6,000 drawn clubs of up to 52 with named swimmers, about 1 in 300 took over a second, and the slowest took 5.
+Two kinds of club can still be slow:
+- Those with many equal or estimated times, and brackets that are narrow or overlap. About 1 in 500 of the last row took over ten seconds, and minutes are possible, most of all if each bracket is a single sum.
+- Those with many `choose` teams and two age groups, and a few swimmers between or above the groups. It's rare, but they can take several seconds.
 
 It looks at every group of four, in each bracket that they fit. So 100 swimmers take about a second and 100 MB (a few seconds if many plans nearly tie, and 8 seconds and 600 MB if twelve brackets overlap), and 200 take 15 seconds and 1.4 GB.
 
 The search is branch and bound (src/search.stet). Floating-point code suggests where to look (src/relaxation.stet and src/guide.stet), but only exact arithmetic can rule a plan out (src/bound.stet).
 
 ## What's proved
-These hold for every roster and list of teams, whenever the command finishes and its output isn't lost. They start from what was read from the files, and finding the columns is only tested. If a heading in the teams file isn't recognized, its names or categories are ignored without warning, and no proof covers them. The rules that the claims name are in src/relay.stet.
+These hold for every roster and list of teams, whenever the command finishes and its output isn't lost. They start from what was read from the files, and finding the columns is only tested. If a heading in the teams file isn't recognized, no proof covers its names or categories, and the line that says so is only tested. The rules that the claims name are in src/relay.stet.
 
 **The plan** (`best_plan` in src/search.stet, and `answer` in src/main.stet)
 - Nobody swims twice. "Nobody" means no row of the roster.
@@ -150,8 +157,8 @@ These hold for every roster and list of teams, whenever the command finishes and
 - Which names count as the same, or as blank, is only tested. So is that a name from the roster is accepted, and goes to the right team and stroke.
 
 ## What's only tested
-- Reading the files: that each row and column ends up in the right place, the ages, sexes, brackets, categories and named swimmers, which cells mean no time, when `sex` is ignored, and the messages about mistakes.
+- Reading the files: that each row and column ends up in the right place, the ages, sexes, brackets, categories and named swimmers, which cells mean no time, when `sex` is ignored, which headings match, that each ignored teams column that's filled in is mentioned, that a ditto mark is refused, and the messages about mistakes.
 - The wording and layout of what's printed, the strokes' titles, the sexes' letters, and exit codes 2 and 3.
 - That the search finishes, promptly and without a crash. Indexes and overflow that aren't proved safe are checked as it runs, so a slip there would stop it with exit code 101.
 
-On small drawn clubs, with and without categories and named swimmers, the tests run the whole command and check every line that it prints, or its reason for refusing, against a separate model (src/model.tests and src/coach.tests). On clubs of 36 to 100, test/large.sh checks every line against the files, and that the total doesn't depend on the order of the rows. Five of those clubs are built so that their best total is known. test/bunched.sh checks every line, under a time limit, for 121 clubs whose ages make the search hard. test/categories.sh does so for 36 clubs with twelve teams in categories, and checks that 18 more, whose men don't come out even, are refused in time. test/named.sh checks every line for 50 clubs of 48 to 100 with named swimmers, and that 6 more, with a swimmer who's named twice, are refused in time.
+On small drawn clubs, with and without categories and named swimmers, the tests run the whole command and check every line that it prints, or its reason for refusing, against a separate model (src/model.tests and src/coach.tests). On clubs of 36 to 100, test/large.sh checks every line against the files, and that the total doesn't depend on the order of the rows. Five of those clubs are built so that their best total is known. test/bunched.sh checks every line, under a time limit, for 121 clubs whose ages make the search hard. test/categories.sh does so for 36 clubs with twelve teams in categories, and checks that 18 more, whose men don't come out even, are refused in time. test/two_groups.sh checks every line for 123 clubs of two age groups, with ten seconds for each. Three have known totals, and the rest have to give the same total in two orders of their rows. test/named.sh checks every line for 50 clubs of 48 to 100 with named swimmers, and that 6 more, with a swimmer who's named twice, are refused in time.

@@ -1,4 +1,5 @@
 # Reviews
+Bugs 1 to 4 below have since been fixed, and the questions for the owner settled. README.md and NOTES.md say what holds today.
 
 ## 2027-01-07, at 3e574c5 (a second look)
 Two more bugs were found, the second of them small. The program wasn't changed, so the two in the review below are still open.
