@@ -231,6 +231,15 @@ test "a mistake about a category or a sex is put down to the right file" with sc
   with_categories(club, teams, () => { expect run_command("roster teams") == refused(message) })
 }
 
+test "a wrong category is pointed out before a wrong sex" with scenarios {
+  roster = club_of_ten_with_sexes.replace("Flo,F", "Flo,?")
+  with_categories(roster, "A,mixed,120,159\nB,open,200,239\n", () => {
+    expect run_command("roster teams") == refused(
+      `teams, line 3: category should be men, women, mixed, choose or blank, but is "open"`
+    )
+  })
+}
+
 test "the help explains the columns category and sex" with scenarios {
   with_files(club, "", () => {
     help = run_command("--help").stdout
@@ -258,6 +267,30 @@ test "a name that can't be followed isn't a mistake, but leaves the teams unfill
 
   with_sheets(club, "team,lowest,highest,fly,free\n{teams}", () => {
     expect run_command("roster teams") == not_filled_because(reason)
+  })
+}
+
+test "a swimmer who's named twice is shown as in the roster, with both places" with scenarios {
+  with_sheets(
+    club_of_ten,
+    "team,lowest,highest,back,free\nA,160,199,,Hal\nB,240,279,hal,\n",
+    () => {
+      expect run_command("roster teams")
+        == not_filled_because("Hal is named for both freestyle on A and backstroke on B")
+    },
+  )
+}
+
+test "a name without a time is blamed before an earlier one that's there twice" with scenarios {
+  teams = """
+    team,lowest,highest,back,breast,fly,free
+    A,120,159,Bo,,,Bo
+    B,240,279,,,Hal,
+    """
+
+  with_sheets(club_of_ten, "{teams}\n", () => {
+    expect run_command("roster teams")
+      == not_filled_because("Hal is named for butterfly on B, but has no time for it")
   })
 }
 
@@ -574,6 +607,20 @@ const club_of_ten = """
   Kim,52,43.01,46.88,41.77,35.92
   """
 
+const club_of_ten_with_sexes = """
+  name,sex,age,back,breast,fly,free
+  Ann,F,62,38.10,36.00,34.20,30.50
+  Bo,M,28,31.00,,30.25,27.10
+  Cy,M,33,35.55,37.45,,29.80
+  Dee,F,41,39.63,44.10,33.00,31.90
+  Eli,M,35,34.00,40.20,35.15,30.05
+  Flo,F,66,44.20,1:01.05,,37.00
+  Gus,M,58,,43.80,38.63,35.15
+  Hal,M,71,47.90,50.12,,38.60
+  Mary Jo,F,47,41.33,42.75,39.40,33.46
+  Kim,F,52,43.01,46.88,41.77,35.92
+  """
+
 test "Hal swims the anchor leg that he was promised" with scenarios {
   teams = """
     team,lowest,highest,free
@@ -687,20 +734,6 @@ test "all four swimmers of a team are named" with scenarios {
 }
 
 test "names match in any capitals and spacing, on teams with categories" with scenarios {
-  roster = """
-    name,sex,age,back,breast,fly,free
-    Ann,F,62,38.10,36.00,34.20,30.50
-    Bo,M,28,31.00,,30.25,27.10
-    Cy,M,33,35.55,37.45,,29.80
-    Dee,F,41,39.63,44.10,33.00,31.90
-    Eli,M,35,34.00,40.20,35.15,30.05
-    Flo,F,66,44.20,1:01.05,,37.00
-    Gus,M,58,,43.80,38.63,35.15
-    Hal,M,71,47.90,50.12,,38.60
-    Mary Jo,F,47,41.33,42.75,39.40,33.46
-    Kim,F,52,43.01,46.88,41.77,35.92
-    """
-
   teams = """
     Breast,team,category,BACK,lowest,highest
     mary  JO,A,mixed,,120,159
@@ -725,7 +758,7 @@ test "names match in any capitals and spacing, on teams with categories" with sc
     Total time: 4:45.15
     """
 
-  with_sheets(roster, teams, () => {
+  with_sheets(club_of_ten_with_sexes, teams, () => {
     expect run_command("roster teams") == CommandResult { stdout: "{expected}\n" }
   })
 }
@@ -817,21 +850,29 @@ test "a name is found with a wide quote, a small dash or a control character" wi
   })
 }
 
-test "a heading is found with a direction mark or a zero-width space beside it" with scenarios {
-  roster = """
-    name,sex,age,back,breast,fly,free
-    Ann,F,62,38.10,36.00,34.20,30.50
-    Bo,M,28,31.00,,30.25,27.10
-    Cy,M,33,35.55,37.45,,29.80
-    Dee,F,41,39.63,44.10,33.00,31.90
-    Eli,M,35,34.00,40.20,35.15,30.05
-    Flo,F,66,44.20,1:01.05,,37.00
-    Gus,M,58,,43.80,38.63,35.15
-    Hal,M,71,47.90,50.12,,38.60
-    Mary Jo,F,47,41.33,42.75,39.40,33.46
-    Kim,F,52,43.01,46.88,41.77,35.92
+test "a garbled mark after a name is overlooked, and an invisible name is blank" with scenarios {
+  teams = """
+    team,lowest,highest,fly,free
+    A,160,199,Kim\u{fffd},\u{200b} \u{9d}
     """
 
+  expected = """
+    A (age sum 160 to 199)
+      Backstroke    Bo    28    31.00
+      Breaststroke  Ann   62    36.00
+      Butterfly     Kim   52    41.77
+      Freestyle     Cy    33    29.80
+      Together           175  2:18.57
+
+    Total time: 2:18.57
+    """
+
+  with_sheets(club_of_ten, teams, () => {
+    expect run_command("roster teams") == CommandResult { stdout: "{expected}\n" }
+  })
+}
+
+test "a heading is found with a direction mark or a zero-width space beside it" with scenarios {
   teams = """
     team,\u{200e}category,lowest,highest,free\u{200b}
     A,women,200,239,Flo
@@ -848,7 +889,7 @@ test "a heading is found with a direction mark or a zero-width space beside it" 
     Total time: 2:27.33
     """
 
-  with_sheets(roster, teams, () => {
+  with_sheets(club_of_ten_with_sexes, teams, () => {
     expect run_command("roster teams") == CommandResult { stdout: "{expected}\n" }
   })
 }
@@ -880,6 +921,45 @@ test "the card's word for a stroke heads its column, in both files" with scenari
     """
 
   with_sheets(roster, teams, () => {
+    expect run_command("roster teams") == CommandResult { stdout: "{expected}\n" }
+  })
+}
+
+test "a spreadsheet's untidy export is read, with its columns in any order" with scenarios {
+  rows = [
+    "\u{feff},,,,,,",
+    "Free,Age,phone,Name,back,breast,fly",
+    `27.1,28,555,"Lee, Bo",31,NT,30.2`,
+    "30.50,62,,Ann,38.10,36,34.2",
+    "",
+    "29.8,33,, Cy ,-,37.45,nt",
+    "31.90,41,,Dee,39.63,44.1,33",
+    "47,79,,Flo,75.25,1:01.05,",
+    ",,,,,,",
+    "35.15,58,,Gus,,43.8,38.63",
+    "52,81,,Hal,1:01.5,-,-",
+    "0:30.05,57,,Eli,34,,",
+  ]
+
+  expected = """
+    A (age sum 120 to 159)
+      Backstroke    Lee, Bo   28    31.00
+      Breaststroke  Cy        33    37.45
+      Butterfly     Dee       41    33.00
+      Freestyle     Eli       57    30.05
+      Together               159  2:11.50
+
+    B (age sum 280 to 999)
+      Backstroke    Hal   81  1:01.50
+      Breaststroke  Ann   62    36.00
+      Butterfly     Gus   58    38.63
+      Freestyle     Flo   79    47.00
+      Together           280  3:03.13
+
+    Total time: 5:14.63
+    """
+
+  with_sheets(rows.join("\r\n"), "highest,team,lowest\r\n159,A,120\r\n999,B,280\r\n", () => {
     expect run_command("roster teams") == CommandResult { stdout: "{expected}\n" }
   })
 }
@@ -924,6 +1004,17 @@ test "I'm told that Gender was ignored, but not that the roster's addresses were
   })
 }
 
+test "a column with no heading is mentioned, even if the teams can't be filled" with scenarios {
+  reason = "no four swimmers can cover the strokes for A (age sum 120 to 159)"
+    + " with Flo on backstroke and Hal on freestyle"
+  with_sheets(club_of_ten, "team,lowest,highest,,back,free\nA,120,159,heat 2,Flo,Hal\n", () => {
+    expect run_command("roster teams") == CommandResult {
+      ..not_filled_because(reason),
+      stderr: "medley: teams: column 4, with no heading, was ignored\n",
+    }
+  })
+}
+
 const ditto_mistake = "a quote isn't closed on this line. If it's a ditto mark, write the cell out"
 
 test "ditto marks don't swallow a team" with scenarios {
@@ -936,5 +1027,21 @@ test "ditto marks don't swallow a swimmer" with scenarios {
   roster = club_with_column("club", [("Bo", "\""), ("Cy", "\"")], others: "Otters")
   with_files(roster, "A,120,159\n", () => {
     expect run_command("roster teams") == refused("roster, line 3: {ditto_mistake}")
+  })
+}
+
+test "a wrong time is pointed out before the ditto marks below it" with scenarios {
+  roster = club_of_ten.replace("31.00", "31.005").replace("44.20", "\"").replace("47.90", "\"")
+  with_files(roster, "A,120,159\n", () => {
+    expect run_command("roster teams") == refused(
+      `roster, line 3: back should be blank or a time such as 31.25 or 1:05.20, but is "31.005"`
+    )
+  })
+}
+
+test "a ditto mark's line counts those of a cell above it that has several" with scenarios {
+  teams = "team,lowest,highest,event\nA,120,159,\"200\nmedley\"\n,,,\"\n\"\nB,240,279,\n"
+  with_sheets(club_of_ten, teams, () => {
+    expect run_command("roster teams") == refused("teams, line 4: {ditto_mistake}")
   })
 }
