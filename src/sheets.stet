@@ -1,9 +1,9 @@
 // Reads the coach's two CSV files: the roster, and the teams to enter.
 import csv
-import printf
 import unicode
 import ./clock { Time }
 import ./ditto
+import ./names
 import ./relay { Age, Bracket, Category, Named, Sex, Stroke, Swimmer, Team, max_age }
 
 pub data Mistake { line: Int, message: Text }
@@ -16,7 +16,7 @@ pub data Column { number: Int, heading: Text }
 
 Column is Shown {
   fn text(self) -> Text {
-    if name_key(@heading).is_empty() { return "column {@number}, with no heading," }
+    if names.is_invisible(@heading) { return "column {@number}, with no heading," }
     "the column \"{@heading}\""
   }
 }
@@ -33,7 +33,7 @@ pub fn read_roster(text: Str, with_sexes: Bool = false) -> List<Swimmer> {
   // A swimmer who was listed twice could be made to swim twice.
   claim if succeeds {
     every later, swimmer in result {
-      every earlier in 0..later { name_key(result[earlier].name) != name_key(swimmer.name) }
+      every earlier in 0..later { names.key(result[earlier].name) != names.key(swimmer.name) }
     }
   }
 
@@ -74,7 +74,7 @@ fn read_rows<T: Owned>(
 ) -> List<(Text, T)> {
   claim if succeeds {
     every later in 0..result.size {
-      every earlier in 0..later { name_key(result[earlier].0) != name_key(result[later].0) }
+      every earlier in 0..later { names.key(result[earlier].0) != names.key(result[later].0) }
     }
   }
 
@@ -85,12 +85,12 @@ fn read_rows<T: Owned>(
     header = read_header(edit reader, [name_column] + others, optional)
     var rows = List<(Text, T)>(), lines = Map<Text, Int>()
     while next_filled(edit reader) {
-      invariant every seen in rows { lines.has(name_key(seen.0)) }
+      invariant every seen in rows { lines.has(names.key(seen.0)) }
 
       row = header.row(reader)
       name = cell(row, name_column)
-      key = name_key(name)
-      if key.is_empty() { fail mistake(row, "the name is missing") }
+      if names.is_invisible(name) { fail mistake(row, "the name is missing") }
+      key = names.key(name)
       if lines.get(key) is some(line) { fail mistake(row, "{name} is already on line {line}") }
       lines[key] = row.line
       rows.push((name, read(row)))
@@ -151,8 +151,8 @@ fn read_header(edit reader: csv.Reader, required: [Str], optional: [Str]) -> Hea
 
 // Headings match as names do, and a stroke may be spelled out as it is on a card.
 fn column_headed(heading: Str) -> Text {
-  key = name_key(heading)
-  stroke = Stroke.all.first_where(stroke => name_key(stroke.title) == key) else return key
+  key = names.key(heading)
+  stroke = Stroke.all.first_where(stroke => names.key(stroke.title) == key) else return key
   stroke.name
 }
 
@@ -167,47 +167,11 @@ fn Header.row(self, reader: csv.Reader) -> Row {
 
   var ignored = List<Column>()
   for at, heading in @headings {
-    if @positions.values().has(at) or name_key(reader.row[at]).is_empty() { continue }
+    if @positions.values().has(at) or names.is_invisible(reader.row[at]) { continue }
     ignored.push(Column { number: at + 1, heading })
   }
 
   Row { line: reader.line, cells, ignored }
-}
-
-// Names have the same key if they differ only in capitals, spacing, the style of a letter, a quote
-// or a dash, or characters that can't be seen, which often come along when a name is pasted.
-fn name_key(name: Str) -> Text {
-  // The first pass turns a control character into the mark that a card shows for it, and a double
-  // prime into two primes. It also turns a wide or small form into one that `plain` knows.
-  first = simplified(name)
-  key = simplified(first.replace(garbled, "").replace("\u{2032}\u{2032}", "\""))
-
-  // Where the mark itself is all that there is to see, the name isn't blank.
-  if key.is_empty() and name.contains(garbled) { garbled } else { key }
-}
-
-const garbled = "\u{fffd}"
-
-fn simplified(name: Str) -> Text {
-  var visible = ""
-  for char in name.chars {
-    if not unicode.is_default_ignorable(char) { visible.push_char(plain(char)) }
-  }
-
-  spaced = unicode.words(unicode.nfkc(visible)).join(" ")
-
-  // In Turkish, I is the capital of ı, and İ is that of i.
-  unicode.name_key(printf.replace_control_chars(spaced)).replace("ı", "i").replace("i\u{307}", "i")
-}
-
-// What a plain keyboard has for a quote or a dash.
-fn plain(char: Char) -> Char {
-  match char {
-    '\u{2018}'..='\u{201b}' | '\u{2bb}' | '\u{2bc}' | '`' | '\u{b4}' | '\u{2032}' => '\''
-    '\u{201c}'..='\u{201f}' | '\u{ab}' | '\u{bb}' => '"'
-    '\u{2010}'..='\u{2015}' | '\u{2212}' => '-'
-    else => char
-  }
 }
 
 fn read_age(row: Row) -> Age {
@@ -241,17 +205,18 @@ fn read_named(row: Row, roster: [Swimmer]) -> Named {
 // Returns the named swimmer's position in the roster, or none if the place is open.
 fn read_place(row: Row, stroke: Stroke, roster: [Swimmer]) -> u32? {
   claim if succeeds and result is some(at) {
-    row.cells.get(stroke.name) is some(name) and name_key(roster[at].name) == name_key(name)
+    row.cells.get(stroke.name) is some(name) and names.key(roster[at].name) == names.key(name)
   }
 
   // A name is never passed over.
   claim if succeeds and row.cells.get(stroke.name) is some(name) {
-    (result is none) == name_key(name).is_empty()
+    (result is none) == names.is_invisible(name)
   }
 
-  key = name_key(try row.cells.get(stroke.name))
-  if key.is_empty() { return none }
-  at = roster.find_where(swimmer => name_key(swimmer.name) == key)
+  typed = try row.cells.get(stroke.name)
+  if names.is_invisible(typed) { return none }
+  key = names.key(typed)
+  at = roster.find_where(swimmer => names.key(swimmer.name) == key)
     else fail bad_cell(row, stroke.name, "blank or a name in the roster")
   u32(at)
 }
