@@ -2,24 +2,25 @@
 // before the next one, and yet the file may be valid CSV.
 import unicode
 
-// `row_line` is where the mark's row starts. That's above `line` if a cell before it has several.
-pub data Ditto { line: Int, row_line: Int }
+// `rows_above` is all of the file that comes before the mark's row, and so isn't garbled.
+pub data Ditto { line: Int, rows_above: Str }
 
 // Returns the first quote that opens a cell of several lines, where it could have been a whole
 // cell. It gives up at a quote inside a plain cell, which the CSV reader refuses.
 pub fn find(sheet: Str) -> Ditto? {
-  text = sheet.trim_prefix("\u{feff}")
-  var line = 1, row_line = 1, is_quoted = false, is_suspect = false, previous = '\n'
-  for (at, char) in unicode.char_indices(text) {
+  var line = 1, row_start = 0, is_quoted = false, is_suspect = false, previous = '\n'
+  for (at, char) in unicode.char_indices(sheet) {
     match char {
+      '\u{feff}' if at == 0 => continue  // A byte order mark isn't part of the first cell.
       '"' if is_quoted => is_quoted = false
       '"' if previous == '"' => is_quoted = true  // Two in a row are a quote inside the cell.
-      '"' if previous is ',' | '\n' => (is_quoted, is_suspect) = (true, ends_a_cell(text[at + 1..]))
+      '"' if previous is ',' | '\n' =>
+        (is_quoted, is_suspect) = (true, ends_a_cell(sheet[at + 1..]))
       '"' => return none
-      '\n' if is_quoted and is_suspect => return Ditto { line, row_line }
+      '\n' if is_quoted and is_suspect => return Ditto { line, rows_above: sheet[..row_start] }
       '\n' => {
         line += 1
-        if not is_quoted { row_line = line }
+        if not is_quoted { row_start = at + 1 }
       }
       else => {}
     }

@@ -78,69 +78,62 @@ fn read_rows<T: Owned>(
     }
   }
 
-  // A ditto mark garbles its row and those below, so only a mistake above it comes first.
-  mark = ditto.find(text)
-  filled = {
-    var reader = csv.reader(text, ',')
-    header = read_header(edit reader, [name_column] + others, optional)
-    var rows = List<(Text, T)>(), lines = Map<Text, Int>()
-    while next_filled(edit reader) {
-      invariant every seen in rows { lines.has(names.key(seen.0)) }
-
-      row = header.row(reader)
-      name = cell(row, name_column)
-      if names.is_invisible(name) { fail mistake(row, "the name is missing") }
-      key = names.key(name)
-      if lines.get(key) is some(line) { fail mistake(row, "{name} is already on line {line}") }
-      lines[key] = row.line
-      rows.push((name, read(row)))
-    }
-
-    rows
-  } catch e {
-    found = match e {
-      Mistake(own) => own
-      csv.ParseError(bad) => Mistake { line: bad.line, message: "{bad.kind.message()}" }
-    }
-
-    fail if mark is some(quote) and quote.row_line <= found.line {
-      ditto_mistake(quote)
-    } else {
-      found
-    }
-  }
-
-  if mark is some(quote) { fail ditto_mistake(quote) }
-  filled
-}
-
-fn ditto_mistake(mark: ditto.Ditto) -> Mistake {
-  message = "a quote isn't closed on this line. If it's a ditto mark, write the cell out"
-  Mistake { line: mark.line, message }
-}
-
-// Moves to the next row that isn't blank, and returns false if there's none.
-fn next_filled(edit reader: csv.Reader) -> Bool {
+  var reader = Reader(text)
+  header = read_header(edit reader, [name_column] + others, optional)
+  var rows = List<(Text, T)>(), lines = Map<Text, Int>()
   while reader.next() {
-    if not reader.row.all(each => each.is_blank()) { return true }
+    invariant every seen in rows { lines.has(names.key(seen.0)) }
+
+    row = header.row(reader.csv)
+    name = cell(row, name_column)
+    if names.is_invisible(name) { fail mistake(row, "the name is missing") }
+    key = names.key(name)
+    if lines.get(key) is some(line) { fail mistake(row, "{name} is already on line {line}") }
+    lines[key] = row.line
+    rows.push((name, read(row)))
   }
 
-  false
+  rows
 }
 
-fn read_header(edit reader: csv.Reader, required: [Str], optional: [Str]) -> Header {
-  headings: List<Text> = if next_filled(edit reader) { reader.row } else { [] }
+// Gives the rows that aren't blank. A ditto mark garbles its row and those below, so `csv` only has
+// the rows above it, and the mark is pointed out once those have been read.
+type Reader { csv: csv.Reader, ditto_line: Int? }
+
+fn Reader.new(text: Str) -> Reader {
+  mark = ditto.find(text)
+  Reader { csv: csv.reader(mark?.rows_above else text, ','), ditto_line: mark?.line }
+}
+
+// Moves to the next row, and returns false if there's none.
+fn Reader.next(edit self) -> Bool {
+  while @csv.next() catch e { fail csv_mistake(e.line, e.kind) } {
+    if not @csv.row.all(each => each.is_blank()) { return true }
+  }
+
+  line = @ditto_line else return false
+  message = "a quote isn't closed on this line. If it's a ditto mark, write the cell out"
+  fail Mistake { line, message }
+}
+
+fn csv_mistake(line: Int, kind: csv.ErrorKind) -> Mistake {
+  Mistake { line, message: "{kind.message()}" }
+}
+
+fn read_header(edit reader: Reader, required: [Str], optional: [Str]) -> Header {
+  headings: List<Text> = if reader.next() { reader.csv.row } else { [] }
+  line = reader.csv.line
   columns = headings.map(heading => column_headed(heading))
 
   var positions = Map<Text, Int>()
   for column in required + optional {
     at = columns.find_where(each => each == column) else {
       if optional.has(column) { continue }
-      fail Mistake { line: reader.line, message: "the header has no column \"{column}\"" }
+      fail Mistake { line, message: "the header has no column \"{column}\"" }
     }
 
     if columns[at + 1..].any(each => each == column) {
-      fail Mistake { line: reader.line, message: "the header has two columns \"{column}\"" }
+      fail Mistake { line, message: "the header has two columns \"{column}\"" }
     }
 
     positions[column] = at
@@ -158,9 +151,7 @@ fn column_headed(heading: Str) -> Text {
 
 // A row of the wrong length may have its cells under the wrong headings, so it's refused.
 fn Header.row(self, reader: csv.Reader) -> Row {
-  if reader.row.size != @headings.size {
-    fail csv.ParseError { line: reader.line, kind: :wrong_cell_count }
-  }
+  if reader.row.size != @headings.size { fail csv_mistake(reader.line, :wrong_cell_count) }
 
   var cells = Map<Text, Text>()
   for column, at in @positions { cells[column] = unicode.trim(reader.row[at]) }
