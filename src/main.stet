@@ -56,8 +56,8 @@ fn run(options: Options) -> u8 {
     roster = in_file(options.roster, () => sheets.read_roster(roster_text, with_sexes: true))
   }
 
-  for column in sheet.ignored {
-    Log.line("medley: {system.unquoted_line("{options.teams.text()}: {column} was ignored")}")
+  for warning in sheet.warnings {
+    Log.line("medley: {system.unquoted_line("{options.teams.text()}: {warning}")}")
   }
 
   answer(roster, sheet.teams)

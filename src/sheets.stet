@@ -8,25 +8,23 @@ import ./relay { Age, Bracket, Category, Named, Sex, Stroke, Swimmer, Team, max_
 
 pub data Mistake { line: Int, message: Text }
 
-// `ignored` has the columns that aren't read, but have something in them for some team.
-pub data TeamsSheet { teams: List<Team>, ignored: List<Column> }
+// There's a warning for each column that isn't read, but has something in it for some team.
+pub data TeamsSheet { teams: List<Team>, warnings: List<Text> }
 
 // Columns are numbered from 1, and the heading is as it was typed.
-pub data Column { number: Int, heading: Text }
+data Column { number: Int, heading: Text }
 
-Column is Shown {
-  fn text(self) -> Text {
-    if names.is_invisible(@heading) { return "column {@number}, with no heading," }
-    "the column \"{@heading}\""
-  }
+// The cells of the columns that are wanted, by those columns' names.
+data Row { line: Int, cells: Map<Text, Text> }
+
+// `positions` says where the columns that are wanted are. The headings and the rows that have been
+// read so far are as they were typed.
+type Table {
+  reader: Reader,
+  positions: Map<Text, Int>,
+  headings: List<Text>,
+  rows_read: List<List<Text>> = [],
 }
-
-// The cells of the columns that are wanted, by their names, and the other columns that are filled
-// in.
-type Row { line: Int, cells: Map<Text, Text>, ignored: List<Column> }
-
-// The headings as they were typed, and where the columns that are wanted are.
-type Header { headings: List<Text>, positions: Map<Text, Int> }
 
 // Without `with_sexes`, the column `sex` is ignored like any other.
 pub fn read_roster(text: Str, with_sexes: Bool = false) -> List<Swimmer> {
@@ -37,9 +35,10 @@ pub fn read_roster(text: Str, with_sexes: Bool = false) -> List<Swimmer> {
     }
   }
 
-  var columns = ["age"] + Stroke.all.map(stroke => stroke.name)
+  var columns = ["name", "age"] + Stroke.all.map(stroke => stroke.name)
   if with_sexes { columns.push("sex") }
-  rows = read_rows(text, "name", columns, [], row => {
+  var sheet = Table(text, columns, [], column_headed)
+  rows = read_rows(edit sheet, "name", row => {
     sex: Sex? = if with_sexes { read_sex(row) } else { none }
     (read_age(row), read_times(row), sex)
   })
@@ -49,9 +48,8 @@ pub fn read_roster(text: Str, with_sexes: Bool = false) -> List<Swimmer> {
 
 pub fn read_teams(text: Str, roster: [Swimmer]) -> TeamsSheet {
   optional = ["category"] + Stroke.all.map(stroke => stroke.name)
-  var ignored = List<Column>()
-  rows = read_rows(text, "team", ["lowest", "highest"], optional, row => {
-    for column in row.ignored { ignored.push_unique(column) }
+  var sheet = Table(text, ["team", "lowest", "highest"], optional, column_headed)
+  rows = read_rows(edit sheet, "team", row => {
     (read_bracket(row), read_category(row), read_named(row, roster))
   })
 
@@ -60,16 +58,21 @@ pub fn read_teams(text: Str, roster: [Swimmer]) -> TeamsSheet {
   }
 
   teams = rows.map(((name, (bracket, category, named))) => Team { name, bracket, category, named })
-  TeamsSheet { teams, ignored: ignored.sorted_by(column => column.number) }
+  TeamsSheet { teams, warnings: sheet.ignored_columns().map(column => warning(column)) }
 }
 
-// Checks the header, and returns the name of each row that isn't blank, with what `read` makes of
-// the rest. Every row needs a name of its own. The `optional` columns may be left out.
+fn warning(ignored: Column) -> Text {
+  if names.is_invisible(ignored.heading) {
+    "column {ignored.number}, with no heading, was ignored"
+  } else {
+    "the column \"{ignored.heading}\" was ignored"
+  }
+}
+
+// Returns each row's name, with what `read` makes of the rest. Every row needs a name of its own.
 fn read_rows<T: Owned>(
-  text: Str,
+  edit sheet: Table,
   name_column: Str,
-  others: [Str],
-  optional: [Str],
   read: fn(Row) -> T fails Mistake,
 ) -> List<(Text, T)> {
   claim if succeeds {
@@ -78,13 +81,10 @@ fn read_rows<T: Owned>(
     }
   }
 
-  var reader = Reader(text)
-  header = read_header(edit reader, [name_column] + others, optional)
   var rows = List<(Text, T)>(), lines = Map<Text, Int>()
-  while reader.next() {
+  while sheet.next_row() is some(row) {
     invariant every seen in rows { lines.has(names.key(seen.0)) }
 
-    row = header.row(reader.csv)
     name = cell(row, name_column)
     if names.is_invisible(name) { fail mistake(row, "the name is missing") }
     key = names.key(name)
@@ -120,7 +120,10 @@ fn csv_mistake(line: Int, kind: csv.ErrorKind) -> Mistake {
   Mistake { line, message: "{kind.message()}" }
 }
 
-fn read_header(edit reader: Reader, required: [Str], optional: [Str]) -> Header {
+// Reads and checks the header. The `optional` columns may be left out, and `column_headed` gives
+// the name of the column that a heading stands for.
+fn Table.new(text: Str, required: [Str], optional: [Str], column_headed: fn(Str) -> Text) -> Table {
+  var reader = Reader(text)
   headings: List<Text> = if reader.next() { reader.csv.row } else { [] }
   line = reader.csv.line
   columns = headings.map(heading => column_headed(heading))
@@ -139,7 +142,7 @@ fn read_header(edit reader: Reader, required: [Str], optional: [Str]) -> Header 
     positions[column] = at
   }
 
-  Header { headings, positions }
+  Table { reader, positions, headings }
 }
 
 // Headings match as names do, and a stroke may be spelled out as it is on a card.
@@ -149,20 +152,31 @@ fn column_headed(heading: Str) -> Text {
   stroke.name
 }
 
-// A row of the wrong length may have its cells under the wrong headings, so it's refused.
-fn Header.row(self, reader: csv.Reader) -> Row {
-  if reader.row.size != @headings.size { fail csv_mistake(reader.line, :wrong_cell_count) }
+// Returns none after the last row. Blank rows are skipped.
+fn Table.next_row(edit self) -> Row? {
+  if not @reader.next() { return none }
+  typed = @reader.csv.row
+  line = @reader.csv.line
+
+  // A row of the wrong length may have its cells under the wrong headings.
+  if typed.size != @headings.size { fail csv_mistake(line, :wrong_cell_count) }
 
   var cells = Map<Text, Text>()
-  for column, at in @positions { cells[column] = unicode.trim(reader.row[at]) }
+  for column, at in @positions { cells[column] = unicode.trim(typed[at]) }
+  @rows_read.push(typed)
+  Row { line, cells }
+}
 
+// Returns the columns that aren't wanted, but are filled in for some row that has been read.
+fn Table.ignored_columns(self) -> List<Column> {
+  wanted = @positions.values()
   var ignored = List<Column>()
   for at, heading in @headings {
-    if @positions.values().has(at) or names.is_invisible(reader.row[at]) { continue }
+    if wanted.has(at) or @rows_read.all(typed => names.is_invisible(typed[at])) { continue }
     ignored.push(Column { number: at + 1, heading })
   }
 
-  Row { line: reader.line, cells, ignored }
+  ignored
 }
 
 fn read_age(row: Row) -> Age {
