@@ -2,6 +2,7 @@
 import cli
 import io
 import system
+import ./csv_table { Mistake }
 import ./relay { Swimmer, Team, can_be_filled, has_categories, is_best }
 import ./report
 import ./search
@@ -40,7 +41,7 @@ fn read(file: cli.File) -> Text {
 }
 
 // Puts the file's name on a mistake.
-fn in_file<T: Owned>(file: cli.File, parse: fn() -> T fails sheets.Mistake) -> T {
+fn in_file<T: Owned>(file: cli.File, parse: fn() -> T fails Mistake) -> T {
   parse() catch e {
     fail BadInput { message: "{file.text()}, line {e.line}: {e.message}" }
   }

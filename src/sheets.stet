@@ -1,30 +1,11 @@
-// Reads the coach's two CSV files: the roster, and the teams to enter.
-import csv
-import unicode
+// Turns the cells of the coach's two files into her roster, and the teams to enter.
 import ./clock { Time }
-import ./ditto
+import ./csv_table { Column, Mistake, Row, Table }
 import ./names
 import ./relay { Age, Bracket, Category, Named, Sex, Stroke, Swimmer, Team, max_age }
 
-pub data Mistake { line: Int, message: Text }
-
 // There's a warning for each column that isn't read, but has something in it for some team.
 pub data TeamsSheet { teams: List<Team>, warnings: List<Text> }
-
-// Columns are numbered from 1, and the heading is as it was typed.
-data Column { number: Int, heading: Text }
-
-// The cells of the columns that are wanted, by those columns' names.
-data Row { line: Int, cells: Map<Text, Text> }
-
-// `positions` says where the columns that are wanted are. The headings and the rows that have been
-// read so far are as they were typed.
-type Table {
-  reader: Reader,
-  positions: Map<Text, Int>,
-  headings: List<Text>,
-  rows_read: List<List<Text>> = [],
-}
 
 // Without `with_sexes`, the column `sex` is ignored like any other.
 pub fn read_roster(text: Str, with_sexes: Bool = false) -> List<Swimmer> {
@@ -58,7 +39,7 @@ pub fn read_teams(text: Str, roster: [Swimmer]) -> TeamsSheet {
   }
 
   teams = rows.map(((name, (bracket, category, named))) => Team { name, bracket, category, named })
-  TeamsSheet { teams, warnings: sheet.ignored_columns().map(column => warning(column)) }
+  TeamsSheet { teams, warnings: sheet.ignored_columns().map(warning) }
 }
 
 fn warning(ignored: Column) -> Text {
@@ -85,64 +66,15 @@ fn read_rows<T: Owned>(
   while sheet.next_row() is some(row) {
     invariant every seen in rows { lines.has(names.key(seen.0)) }
 
-    name = cell(row, name_column)
-    if names.is_invisible(name) { fail mistake(row, "the name is missing") }
+    name = row.cell(name_column)
+    if names.is_invisible(name) { fail row.mistake("the name is missing") }
     key = names.key(name)
-    if lines.get(key) is some(line) { fail mistake(row, "{name} is already on line {line}") }
+    if lines.get(key) is some(line) { fail row.mistake("{name} is already on line {line}") }
     lines[key] = row.line
     rows.push((name, read(row)))
   }
 
   rows
-}
-
-// Gives the rows that aren't blank. A ditto mark garbles its row and those below, so `csv` only has
-// the rows above it, and the mark is pointed out once those have been read.
-type Reader { csv: csv.Reader, ditto_line: Int? }
-
-fn Reader.new(text: Str) -> Reader {
-  mark = ditto.find(text)
-  Reader { csv: csv.reader(mark?.rows_above else text, ','), ditto_line: mark?.line }
-}
-
-// Moves to the next row, and returns false if there's none.
-fn Reader.next(edit self) -> Bool {
-  while @csv.next() catch e { fail csv_mistake(e.line, e.kind) } {
-    if not @csv.row.all(each => each.is_blank()) { return true }
-  }
-
-  line = @ditto_line else return false
-  message = "a quote isn't closed on this line. If it's a ditto mark, write the cell out"
-  fail Mistake { line, message }
-}
-
-fn csv_mistake(line: Int, kind: csv.ErrorKind) -> Mistake {
-  Mistake { line, message: "{kind.message()}" }
-}
-
-// Reads and checks the header. The `optional` columns may be left out, and `column_headed` gives
-// the name of the column that a heading stands for.
-fn Table.new(text: Str, required: [Str], optional: [Str], column_headed: fn(Str) -> Text) -> Table {
-  var reader = Reader(text)
-  headings: List<Text> = if reader.next() { reader.csv.row } else { [] }
-  line = reader.csv.line
-  columns = headings.map(heading => column_headed(heading))
-
-  var positions = Map<Text, Int>()
-  for column in required + optional {
-    at = columns.find_where(each => each == column) else {
-      if optional.has(column) { continue }
-      fail Mistake { line, message: "the header has no column \"{column}\"" }
-    }
-
-    if columns[at + 1..].any(each => each == column) {
-      fail Mistake { line, message: "the header has two columns \"{column}\"" }
-    }
-
-    positions[column] = at
-  }
-
-  Table { reader, positions, headings }
 }
 
 // Headings match as names do, and a stroke may be spelled out as it is on a card.
@@ -152,44 +84,17 @@ fn column_headed(heading: Str) -> Text {
   stroke.name
 }
 
-// Returns none after the last row. Blank rows are skipped.
-fn Table.next_row(edit self) -> Row? {
-  if not @reader.next() { return none }
-  typed = @reader.csv.row
-  line = @reader.csv.line
-
-  // A row of the wrong length may have its cells under the wrong headings.
-  if typed.size != @headings.size { fail csv_mistake(line, :wrong_cell_count) }
-
-  var cells = Map<Text, Text>()
-  for column, at in @positions { cells[column] = unicode.trim(typed[at]) }
-  @rows_read.push(typed)
-  Row { line, cells }
-}
-
-// Returns the columns that aren't wanted, but are filled in for some row that has been read.
-fn Table.ignored_columns(self) -> List<Column> {
-  wanted = @positions.values()
-  var ignored = List<Column>()
-  for at, heading in @headings {
-    if wanted.has(at) or @rows_read.all(typed => names.is_invisible(typed[at])) { continue }
-    ignored.push(Column { number: at + 1, heading })
-  }
-
-  ignored
-}
-
 fn read_age(row: Row) -> Age {
-  if cell(row, "age").parse_digits(10) is some(years) and Age.of(years) is some(age) { return age }
-  fail bad_cell(row, "age", "a whole number up to {max_age}")
+  if row.cell("age").parse_digits(10) is some(years) and Age.of(years) is some(age) { return age }
+  fail row.bad_cell("age", "a whole number up to {max_age}")
 }
 
 fn read_sex(row: Row) -> Sex {
-  match cell(row, "sex").lower_ascii() {
+  match row.cell("sex").lower_ascii() {
     "m" | "male" => :male
     "f" | "female" => :female
     "x" => :neither
-    else => fail bad_cell(row, "sex", "M, male, F, female or X")
+    else => fail row.bad_cell("sex", "M, male, F, female or X")
   }
 }
 
@@ -197,7 +102,7 @@ fn read_category(row: Row) -> Category? {
   text = try row.cells.get("category")
   if text == "" { return none }
   category = Category.from_name(text.lower_ascii())
-    else fail bad_cell(row, "category", "men, women, mixed, choose or blank")
+    else fail row.bad_cell("category", "men, women, mixed, choose or blank")
   category
 }
 
@@ -222,19 +127,19 @@ fn read_place(row: Row, stroke: Stroke, roster: [Swimmer]) -> u32? {
   if names.is_invisible(typed) { return none }
   key = names.key(typed)
   at = roster.find_where(swimmer => names.key(swimmer.name) == key)
-    else fail bad_cell(row, stroke.name, "blank or a name in the roster")
+    else fail row.bad_cell(stroke.name, "blank or a name in the roster")
   u32(at)
 }
 
 fn read_bracket(row: Row) -> Bracket {
   lowest = read_age_sum(row, "lowest")
   highest = read_age_sum(row, "highest")
-  if lowest > highest { fail mistake(row, "lowest is above highest") }
+  if lowest > highest { fail row.mistake("lowest is above highest") }
   Bracket { lowest, highest }
 }
 
 fn read_age_sum(row: Row, column: Str) -> Int {
-  cell(row, column).parse_digits(10) else fail bad_cell(row, column, "a whole number")
+  row.cell(column).parse_digits(10) else fail row.bad_cell(column, "a whole number")
 }
 
 fn read_times(row: Row) -> [Time?; 4] {
@@ -243,19 +148,9 @@ fn read_times(row: Row) -> [Time?; 4] {
 
 // NT is how entry sheets say "no time".
 fn read_time(row: Row, stroke: Stroke) -> Time? {
-  text = cell(row, stroke.name)
+  text = row.cell(stroke.name)
   if text == "" or text == "-" or text.equals_no_case_ascii("NT") { return none }
   time = clock.parse(text)
-    else fail bad_cell(row, stroke.name, "blank or a time such as 31.25 or 1:05.20")
+    else fail row.bad_cell(stroke.name, "blank or a time such as 31.25 or 1:05.20")
   time
 }
-
-fn cell(row: Row, column: Str) -> Text {
-  row.cells.get(column) else panic("the header was checked for every column")
-}
-
-fn bad_cell(row: Row, column: Str, expected: Str) -> Mistake {
-  mistake(row, "{column} should be {expected}, but is \"{cell(row, column)}\"")
-}
-
-fn mistake(row: Row, take message: Text) -> Mistake { Mistake { line: row.line, message } }

@@ -1,4 +1,6 @@
+import csv
 import random
+import unicode
 
 const header = "name,age,back,breast,fly,free\n"
 
