@@ -24,6 +24,10 @@ pub fn read_roster(text: Str, with_sexes: Bool = false) -> List<Swimmer> {
     (read_age(row), read_times(row), sex)
   })
 
+  prove every later in 0..rows.size {
+    every earlier in 0..later { names.key(rows[earlier].0) != names.key(rows[later].0) }
+  }
+
   rows.map(((name, (age, times, sex))) => Swimmer { name, age, times, sex })
 }
 
