@@ -3,15 +3,8 @@
 # fit a bracket. Each takes a few seconds at most, so the time limit only catches a search that has
 # lost its way.
 set -eu
-here=$(dirname "$0")
-
-fail() { echo "club $club: $1"; exit 1; }
-
-# Runs the program, checks every line that it prints, and sets `total`.
-solve() {
-  timeout 20 "$PROGRAM" roster.csv teams.csv > out || fail "exit code $?"
-  total=$(awk -f "$here/printout.awk" roster.csv teams.csv out) || fail "the printout is wrong"
-}
+. "$(dirname "$0")/common.sh"
+time_limit=20
 
 club="of two generations"
 cat > roster.csv <<END
@@ -67,8 +60,7 @@ t4,240,279
 t5,240,279
 t6,160,199
 END
-solve
-[ "$total" -eq 108595 ] || fail "the total is $total, and not 108595"
+expect_total 108595
 
 # Writes roster.csv and teams.csv, and prints the total of one plan that keeps the rules: each team
 # takes the next four swimmers, in the order of the strokes. The kinds are:
@@ -76,8 +68,7 @@ solve
 # - even: nearly all ages are even, and each bracket is one even sum
 # - estimated: times are whole seconds that depend on age alone, and brackets are of 10 years
 make_club() {
-  awk -v kind="$1" -v draw="$2" '
-    function below(n) { seed = seed * 16807 % 2147483647; return seed % n }
+  awk -v kind="$1" -v draw="$2" "$awk_helpers"'
     BEGIN {
       seed = draw * 1000003
       size = 34 + below(7)
@@ -96,7 +87,7 @@ make_club() {
         for (stroke = 0; stroke < 4; stroke++) {
           time = 2400 + 30 * age
           time += kind == "estimated" ? -(time % 100) : below(kind == "even" ? 200 : 50)
-          row = row "," sprintf("%d.%02d", time / 100, time % 100)
+          row = row "," in_seconds(time)
           if (stroke == i % 4 && i < 4 * teams) total += time
         }
         print row > "roster.csv"
@@ -114,7 +105,6 @@ for kind in generations even estimated; do
   for draw in $(seq 40); do
     club="$kind $draw"
     known=$(make_club "$kind" "$draw")
-    solve
-    [ "$total" -le "$known" ] || fail "the total is $total, but there's a plan with $known"
+    expect_total_at_most "$known"
   done
 done

@@ -2,9 +2,8 @@
 # Runs the built program, $PROGRAM, on clubs of the real size whose twelve teams have categories.
 # Each takes a few seconds at most, so the time limit only catches a search that has lost its way.
 set -eu
-here=$(dirname "$0")
-
-fail() { echo "club $club: $1"; exit 1; }
+. "$(dirname "$0")/common.sh"
+time_limit=30
 
 # Writes roster.csv and teams.csv, and prints the total of one plan: each team takes the next four
 # swimmers, in the order of the strokes. That plan keeps the rules, unless some of the first
@@ -13,8 +12,7 @@ fail() { echo "club $club: $1"; exit 1; }
 #   and "none" gets four who are X.
 # - ages is "spread", or "generations" for young teams and old teams that can't share a swimmer.
 make_club() {
-  awk -v categories="$1" -v ages="$2" -v size="$3" -v swapped="$4" -v draw="$5" '
-    function below(n) { seed = seed * 16807 % 2147483647; return seed % n }
+  awk -v categories="$1" -v ages="$2" -v size="$3" -v swapped="$4" -v draw="$5" "$awk_helpers"'
     BEGIN {
       seed = draw * 1000003
       turns = split(categories, turn, ",")
@@ -32,7 +30,7 @@ make_club() {
         for (stroke = 0; stroke < 4; stroke++) {
           time = 2400 + 30 * age + (is_man ? 0 : 400) + below(800)
           has_time = stroke == i % 4 || below(5) > 0
-          row = row "," (has_time ? sprintf("%d.%02d", time / 100, time % 100) : "")
+          row = row "," (has_time ? in_seconds(time) : "")
           if (stroke == i % 4 && team < 12) total += time
         }
         print row "," (category == "none" ? "X" : is_man ? "M" : "F") > "roster.csv"
@@ -51,33 +49,21 @@ make_club() {
     }'
 }
 
-# Checks every line that's printed, and sets `total`.
-solve() {
-  timeout 30 "$PROGRAM" roster.csv teams.csv > out || fail "exit code $?"
-  total=$(awk -f "$here/printout.awk" roster.csv teams.csv out) || fail "the printout is wrong"
-}
-
 check_filled() {
   club=$*
   known=$(make_club "$@")
-  solve
-  [ "$total" -le "$known" ] || fail "the total is $total, but there's a plan with $known"
+  expect_total_at_most "$known"
 
   # The choices that it made, if they're entered as the teams' categories, give the same total.
-  chosen=$total
   sed -n 's/^\(.*\) (\(\([a-z]*\), \)\{0,1\}age sum \(.*\) to \(.*\))$/\1,\4,\5,\3/p' out > entered
   { echo team,lowest,highest,category; cat entered; } > teams.csv
-  solve
-  [ "$total" -eq "$chosen" ] || fail "the total is $chosen, but $total with the choices entered"
+  expect_same_total "with the choices entered"
 }
 
 check_not_filled() {
   club=$*
   make_club "$@" > /dev/null
-  code=0
-  timeout 30 "$PROGRAM" roster.csv teams.csv > out || code=$?
-  [ "$code" -eq 1 ] || fail "exit code $code"
-  grep -q 'each could be on its own, but not all at once' out || fail "it printed $(cat out)"
+  expect_not_filled_because 'each could be on its own, but not all at once'
 }
 
 for draw in 1 2 3; do

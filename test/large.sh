@@ -2,9 +2,8 @@
 # Runs the built program, $PROGRAM, on clubs of the real size and larger. Each takes a few seconds
 # at most, so the time limit only catches a search that has lost its way.
 set -eu
-here=$(dirname "$0")
-
-fail() { echo "club $club: $1"; exit 1; }
+. "$(dirname "$0")/common.sh"
+time_limit=60
 
 # Writes roster.csv and teams.csv, and prints the total of one plan that keeps the rules: each team
 # takes the next four swimmers, in the order of the strokes. Its bracket is the one of that width
@@ -15,8 +14,7 @@ fail() { echo "club $club: $1"; exit 1; }
 # plan. So it uses all the talent that there is, and each bracket starts at its team's age sum, so
 # that no younger team is allowed.
 make_club() {
-  awk -v kind="$1" -v size="$2" -v teams="$3" -v width="$4" -v spread="$5" '
-    function below(n) { seed = seed * 16807 % 2147483647; return seed % n }
+  awk -v kind="$1" -v size="$2" -v teams="$3" -v width="$4" -v spread="$5" "$awk_helpers"'
     BEGIN {
       seed = size * 1000 + teams
       planted = kind == "planted"
@@ -31,7 +29,7 @@ make_club() {
           norm = planted ? 2400 + 60 * age : 2400 + 30 * age  # Planted times pass a minute.
           time = norm - talent + (planted && in_plan ? 0 : below(spread))
           has_time = stroke == i % 4 || below(5) > 0
-          row = row "," (has_time ? sprintf("%d.%02d", time / 100, time % 100) : "")
+          row = row "," (has_time ? in_seconds(time) : "")
           if (in_plan) total += time
         }
         print row > "roster.csv"
@@ -46,12 +44,6 @@ make_club() {
     }'
 }
 
-# Runs the program, checks every line that it prints, and sets `total`.
-solve() {
-  timeout 60 "$PROGRAM" roster.csv teams.csv > out || fail "exit code $?"
-  total=$(awk -f "$here/printout.awk" roster.csv teams.csv out) || fail "the printout is wrong"
-}
-
 reverse_rows() {
   awk '{ row[NR] = $0 } END { print row[1]; for (i = NR; i > 1; i--) print row[i] }' "$1" > reversed
   mv reversed "$1"
@@ -60,15 +52,12 @@ reverse_rows() {
 check() {
   club=$*
   known=$(make_club "$@")
-  solve
-  [ "$total" -le "$known" ] || fail "the total is $total, but there's a plan with $known"
+  expect_total_at_most "$known"
   [ "$1" != planted ] || [ "$total" -eq "$known" ] || fail "the total is $total, and not $known"
 
-  first=$total
   reverse_rows roster.csv
   reverse_rows teams.csv
-  solve
-  [ "$total" -eq "$first" ] || fail "the total is $first, but $total with the rows reversed"
+  expect_same_total "with the rows reversed"
 }
 
 check drawn 36 6 40 800

@@ -3,16 +3,14 @@
 # twelve teams. Each takes a few seconds at most, so the time limit only catches a search that has
 # lost its way.
 set -eu
-here=$(dirname "$0")
-
-fail() { echo "club $club: $1"; exit 1; }
+. "$(dirname "$0")/common.sh"
+time_limit=30
 
 # Writes roster.csv and teams.csv, and prints the total of one plan that keeps the rules: each team
 # takes the next four swimmers, in the order of the strokes. Of that plan's places, the first and
 # then one in `step` is named. `category` is "none", "choose", or "fixed" for the one that they suit.
 make_club() {
-  awk -v category="$1" -v size="$2" -v step="$3" -v draw="$4" '
-    function below(n) { seed = seed * 16807 % 2147483647; return seed % n }
+  awk -v category="$1" -v size="$2" -v step="$3" -v draw="$4" "$awk_helpers"'
     BEGIN {
       seed = draw * 1000003
       split("women mixed men", suited, " ")
@@ -26,7 +24,7 @@ make_club() {
         for (stroke = 0; stroke < 4; stroke++) {
           time = 2400 + 30 * age + (is_man ? 0 : 400) + below(800)
           has_time = stroke == i % 4 || below(5) > 0
-          row = row "," (has_time ? sprintf("%d.%02d", time / 100, time % 100) : "")
+          row = row "," (has_time ? in_seconds(time) : "")
           if (stroke == i % 4 && i < 48) total += time
         }
         print row "," (is_man ? "M" : "F") > "roster.csv"
@@ -44,12 +42,6 @@ make_club() {
     }'
 }
 
-# Checks every line that's printed, and sets `total`.
-solve() {
-  timeout 30 "$PROGRAM" roster.csv teams.csv > out || fail "exit code $?"
-  total=$(awk -f "$here/printout.awk" roster.csv teams.csv out) || fail "the printout is wrong"
-}
-
 # Rewrites teams.csv by an awk action on each team, in which $5 to $8 are the strokes.
 edit_teams() {
   awk -F, -v OFS=, "NR > 1 { $1 } { print }" teams.csv > edited
@@ -59,14 +51,11 @@ edit_teams() {
 check_filled() {
   club=$*
   known=$(make_club "$@")
-  solve
-  [ "$total" -le "$known" ] || fail "the total is $total, but there's a plan with $known"
+  expect_total_at_most "$known"
 
   # Naming the freestylers that it chose, as well, gives the same total.
-  first=$total
   edit_teams 'do getline line < "out"; while (line !~ /Freestyle/); split(line, word, " "); $8 = word[2]'
-  solve
-  [ "$total" -eq "$first" ] || fail "the total is $first, but $total with its freestylers named"
+  expect_same_total "with its freestylers named"
 }
 
 # The first team's backstroker is named for the last team too.
@@ -74,11 +63,7 @@ check_named_twice() {
   club="$* with a name twice"
   make_club "$@" > /dev/null
   edit_teams 'if ($1 == "t47") $5 = "s0"'
-  code=0
-  timeout 30 "$PROGRAM" roster.csv teams.csv > out || code=$?
-  [ "$code" -eq 1 ] || fail "exit code $code"
-  grep -q 's0 is named for both backstroke on t3 and backstroke on t47' out ||
-    fail "it printed $(cat out)"
+  expect_not_filled_because 's0 is named for both backstroke on t3 and backstroke on t47'
 }
 
 for draw in 1 2; do
@@ -162,5 +147,4 @@ t9,260,269,men,,,,
 t10,220,229,men,,s41,,
 t11,220,229,women,,,,
 END
-solve
-[ "$total" -eq 195100 ] || fail "the total is $total, and not 195100"
+expect_total 195100

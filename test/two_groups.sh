@@ -2,15 +2,8 @@
 # Runs the built program, $PROGRAM, on clubs of two age groups, whose brackets can only just be
 # reached by some mixes of them. The owner allows ten seconds for each, and most take a tenth of one.
 set -eu
-here=$(dirname "$0")
-
-fail() { echo "club $club: $1"; exit 1; }
-
-# Runs the program, checks every line that it prints, and sets `total`.
-solve() {
-  timeout 10 "$PROGRAM" roster.csv teams.csv > out || fail "exit code $?"
-  total=$(awk -f "$here/printout.awk" roster.csv teams.csv out) || fail "the printout is wrong"
-}
+. "$(dirname "$0")/common.sh"
+time_limit=10
 
 # Writes the files for a club of $1, with times from the seed $2. Each stroke is estimated from the
 # freestyle time. It has $3 teams in 120 to 159, and $4 in 200 to 239.
@@ -53,14 +46,9 @@ add_teams() {
   for team in $(seq "$1"); do echo "T${2%%,*}-$team,$2"; done >> teams.csv
 }
 
-expect_total() {
-  solve
-  [ "$total" -eq "$1" ] || fail "the total is $total, and not $1"
-}
-
 shuffle_rows() {
-  awk -v seed="$2" '
-    function below(n) { seed = (seed + 1000003) * 16807 % 2147483647; return seed % n }
+  awk -v seed="$2" "$awk_helpers"'
+    NR > 1 { seed += 1000003 }
     { at = NR == 1 ? 1 : 2 + below(NR - 1); row[NR] = row[at]; row[at] = $0 }
     END { for (i = 1; i <= NR; i++) print row[i] }' "$1" > shuffled
   mv shuffled "$1"
