@@ -5,6 +5,13 @@ here=$(dirname "$0")
 
 fail() { echo "club $club: $1"; exit 1; }
 
+# Takes one of the clubs that are kept in clubs/.
+use_club() {
+  club=$1
+  cat "$here/clubs/$1/roster.csv" > roster.csv
+  cat "$here/clubs/$1/teams.csv" > teams.csv
+}
+
 run_program() { timeout "$time_limit" "$PROGRAM" roster.csv teams.csv > out; }
 
 # Runs the program, checks every line that it prints, and sets `total`.
