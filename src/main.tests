@@ -207,21 +207,6 @@ test "names the file and the line of a mistake" with scenarios {
   })
 }
 
-test "a swimmer who's listed with two kinds of apostrophe doesn't swim twice" with scenarios {
-  roster = """
-    name,age,back,breast,fly,free
-    Pat O'Neil,40,31,,,
-    Bo,40,,32,,
-    Cy,40,,,33,
-    Pat O\u{2019}Neil,40,,,,34
-    """
-
-  with_files(roster, "A,160,199", () => {
-    expect run_command("roster teams")
-      == refused("roster, line 5: Pat O\u{2019}Neil is already on line 2")
-  })
-}
-
 test "a direction mark that was pasted with a name doesn't show" with scenarios {
   mark = each("\u{200e}", "\u{200f}", "\u{61c}")
   with_files(club.replace("Ann", "Ann{mark}"), "Sharks{mark},240,279", () => {
@@ -245,36 +230,6 @@ test "output that nobody reads is reported as lost" with scenarios {
   })
 }
 
-test "names match in any capitals and spacing, on teams with categories" with scenarios {
-  teams = """
-    Breast,team,category,BACK,lowest,highest
-    mary  JO,A,mixed,,120,159
-    ,B,choose, flo ,200,239
-    """
-
-  expected = """
-    A (mixed, age sum 120 to 159)
-      Backstroke    Eli      M   35    34.00
-      Breaststroke  Mary Jo  F   47    42.75
-      Butterfly     Dee      F   41    33.00
-      Freestyle     Cy       M   33    29.80
-      Together                  156  2:19.55
-
-    B (mixed, age sum 200 to 239)
-      Backstroke    Flo  F   66    44.20
-      Breaststroke  Ann  F   62    36.00
-      Butterfly     Bo   M   28    30.25
-      Freestyle     Gus  M   58    35.15
-      Together              214  2:25.60
-
-    Total time: 4:45.15
-    """
-
-  with_sheets(club_of_ten_with_sexes, teams, () => {
-    expect run_command("roster teams") == CommandResult { stdout: "{expected}\n" }
-  })
-}
-
 test "a stroke can't have two columns in the teams file" with scenarios {
   teams = """
     team,lowest,highest,free,free
@@ -284,60 +239,6 @@ test "a stroke can't have two columns in the teams file" with scenarios {
   with_sheets(club_of_ten, teams, () => {
     expect run_command("roster teams")
       == refused(`teams, line 1: the header has two columns "free"`)
-  })
-}
-
-// The owner's own cases for the five faults.
-
-test "a swimmer who's listed again with a control character is refused" with scenarios {
-  with_files("{club_of_ten}\nAnn\u{9d},62,38.10,36.00,34.20,30.50\n", "A,200,239\n", () => {
-    expect run_command("roster teams")
-      == refused(`roster, line 12: Ann\xc2\x9d is already on line 2`)
-  })
-}
-
-test "a name is found with a wide quote, a small dash or a control character" with scenarios {
-  roster = club_of_ten.replace("Mary Jo", "Mary-Jo").replace("Kim", "Kim O'Neil")
-  teams = """
-    team,lowest,highest,back,breast,free
-    A,200,239,Kim O\u{ff40}Neil,Mary\u{fe58}Jo,Hal\u{7f}
-    """
-
-  expected = """
-    A (age sum 200 to 239)
-      Backstroke    Kim O'Neil   52    43.01
-      Breaststroke  Mary-Jo      47    42.75
-      Butterfly     Dee          41    33.00
-      Freestyle     Hal          71    38.60
-      Together                  211  2:37.36
-
-    Total time: 2:37.36
-    """
-
-  with_sheets(roster, teams, () => {
-    expect run_command("roster teams") == CommandResult { stdout: "{expected}\n" }
-  })
-}
-
-test "a garbled mark after a name is overlooked, and an invisible name is blank" with scenarios {
-  teams = """
-    team,lowest,highest,fly,free
-    A,160,199,Kim\u{fffd},\u{200b} \u{9d}
-    """
-
-  expected = """
-    A (age sum 160 to 199)
-      Backstroke    Bo    28    31.00
-      Breaststroke  Ann   62    36.00
-      Butterfly     Kim   52    41.77
-      Freestyle     Cy    33    29.80
-      Together           175  2:18.57
-
-    Total time: 2:18.57
-    """
-
-  with_sheets(club_of_ten, teams, () => {
-    expect run_command("roster teams") == CommandResult { stdout: "{expected}\n" }
   })
 }
 

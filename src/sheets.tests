@@ -1,18 +1,20 @@
 import csv
 import random
-import unicode
 
-const header = "name,age,back,breast,fly,free\n"
+// These helpers also serve the tests of names, tables and ditto marks.
+pub const header = "name,age,back,breast,fly,free\n"
 
-fn roster_mistake(text: Str) -> Text {
+pub fn roster_mistake(text: Str) -> Text {
   _ = read_roster(text) catch e { return "{e.line}: {e.message}" }
   "none"
 }
 
-fn teams_mistake(rows: Str) -> Text {
+pub fn teams_mistake(rows: Str) -> Text {
   _ = read_teams("team,lowest,highest\n{rows}", []) catch e { return "{e.line}: {e.message}" }
   "none"
 }
+
+pub fn quoted(cell: Str) -> Text { "\"" + cell.replace("\"", "\"\"") + "\"" }
 
 test "reads a roster, with each way to say that there's no time" {
   expect read_roster("{header}Ann,34,31.25,,1:02.5,28\n\"Lee, Bo\",71,NT,45.00,-,nt\n") == [
@@ -47,145 +49,6 @@ test "the limits of an age and a time are themselves allowed" {
 test "a time of 0 isn't read as no time" {
   expect roster_mistake("{header}Ann,34,0,,,\n")
     == `2: back should be blank or a time such as 31.25 or 1:05.20, but is "0"`
-}
-
-test "nobody can be listed twice" {
-  expect roster_mistake("{header}Ann,34,1,,,\nBo,50,1,,,\n ANN,35,,1,,\n")
-    == "4: ANN is already on line 2"
-}
-
-test "nobody can be listed twice by a difference that can't be seen" {
-  (first, again) = each(
-    ("Ann", "Ann\u{200e}"),
-    ("Ann", "\u{feff}A\u{200b}n\u{ad}n"),
-    ("Ann", "\u{200b} Ann"),
-    ("Ann Lee", "Ann\u{a0}Lee"),
-    ("Ann Lee", "Ann  Lee"),
-    ("Ann\u{1}", "Ann\u{2}"),
-    ("Zoë", "Zoe\u{308}"),
-  )
-
-  expect roster_mistake("{header}{first},34,1,,,\n{again},34,,1,,\n")
-    == "3: {again} is already on line 2"
-  expect teams_mistake("{first},1,2\n{again},1,2\n") == "3: {again} is already on line 2"
-}
-
-// One person's name in pieces, with the ways that keyboards and autocorrection write each.
-const spellings: List<List<Text>> = [
-  ["Ann", "ANN", "\u{ff21}\u{ff4e}\u{ff4e}"],
-  [
-    "-",
-    "\u{2010}",
-    "\u{2011}",
-    "\u{2013}",
-    "\u{2014}",
-    "\u{2212}",
-    "\u{fe58}",
-    "\u{fe63}",
-    "\u{ff0d}",
-  ],
-  ["Işık", "IŞIK"],
-  [" ", "  ", "\u{a0}", "\u{3000}", "\u{200e} "],
-  ["\"", "\u{201c}", "\u{201e}", "\u{ab}", "\u{2033}", "\u{ff02}"],
-  ["İpek", "ipek", "I\u{307}PEK"],
-  ["\" ", "\u{201d} ", "\u{201c} ", "\u{bb} "],
-  ["O", "o", "O\u{9d}"],
-  [
-    "'",
-    "\u{2019}",
-    "\u{2018}",
-    "\u{2bc}",
-    "\u{2bb}",
-    "`",
-    "\u{b4}",
-    "\u{2032}",
-    "\u{ff07}",
-    "\u{ff40}",
-  ],
-  ["Néil", "Ne\u{301}il", "NÉIL"],
-]
-
-fn quoted_spelling(edit rng: random.Rng) -> Text {
-  var name = ""
-  for ways in spellings { name.add(ways[rng.below(ways.size)]) }
-  quoted(name)
-}
-
-fn quoted(cell: Str) -> Text { "\"" + cell.replace("\"", "\"\"") + "\"" }
-
-test "nobody can be listed twice, however their name is typed" (seed: u64) {
-  var rng = random.new(seed)
-  first = quoted_spelling(edit rng)
-  again = quoted_spelling(edit rng)
-  expect roster_mistake("{header}{first},34,1,,,\n{again},34,,1,,\n").ends_with("already on line 2")
-  expect teams_mistake("{first},1,2\n{again},1,2\n").ends_with("already on line 2")
-}
-
-// Both files refuse the second name as a repeat, and a team that names one gets the other.
-fn expect_same_name(first: Str, again: Str) {
-  (one, other) = (quoted(first), quoted(again))
-  expect roster_mistake("{header}{one},34,1,,,\n{other},34,,1,,").ends_with("already on line 2")
-  expect teams_mistake("{one},1,2\n{other},1,2").ends_with("already on line 2")
-
-  roster = read_roster("{header}Bo,34,1,,,\n{one},34,1,,,")
-  expect read_teams("team,lowest,highest,back\nA,1,2,{other}", roster).teams[0].named[0] == 1
-}
-
-// All the characters that have one of Unicode's properties.
-fn chars_where(has_it: fn(Char) -> Bool) -> List<Char> {
-  var found = List<Char>()
-  for code in 0..0x11_0000 {
-    if Char.of(u32(code)) is some(char) and has_it(char) { found.push(char) }
-  }
-
-  found
-}
-
-test "any control character or other invisible one is overlooked, unless it's spacing" {
-  set_time_limit(120s)
-  unseen = chars_where(char => {
-    unicode.category(char) == :control or unicode.is_default_ignorable(char) or char.is_space()
-  })
-
-  for char in unseen {
-    expect_same_name("Zoë Lee", "Zoë {char} Lee{char}")
-
-    // A cell that begins with a line break is taken for a ditto mark.
-    if char != '\n' { expect_same_name("Zoë Lee", "{char}Zoë Lee") }
-    if char.is_space() {
-      expect_same_name("Zoë Lee", "Zoë{char}Lee")
-    } else {
-      expect_same_name("Zoë Lee", "Z{char}oe{char}\u{308} Lee")
-    }
-  }
-}
-
-test "any wide or small form counts as the character that it's a form of" {
-  forms = chars_where(char => char is '\u{fe50}'..='\u{fe6b}' | '\u{ff01}'..='\u{ff60}')
-  for form in forms {
-    expect_same_name("O{unicode.nfkc("{form}")}Neil", "O{form}Neil")
-  }
-}
-
-test "names that would look the same on a card, or only differ in how primes are joined, are one" {
-  (first, again) = each(
-    ("Ann\u{1}", "Ann\u{fffd}"),
-    ("Ann\u{2033}\u{2033}", "Ann\u{2057}"),
-    ("Ann\u{2033}\u{2034}", "Ann\u{2034}\u{2033}"),
-    ("Ann\u{2032}\u{2032}", "Ann''"),
-  )
-
-  expect_same_name(first, again)
-}
-
-test "names that look different are different swimmers" {
-  other = each("Ann Lee 2", "AnnLee", "Ann Lée", "Ann-Lee")
-  expect read_roster("{header}Ann Lee,34,1,,,\n{other},34,1,,,\n").size == 2
-}
-
-test "a name that can't be seen is missing" {
-  name = each("\u{200e} \u{200b}", "\u{9d} \u{1}")
-  expect roster_mistake("{header}{name},34,1,,,\n") == "2: the name is missing"
 }
 
 test "says which cell of the roster is wrong" {
@@ -421,13 +284,6 @@ test "reads the swimmers who are named, from any of the strokes' columns in any 
 test "a place is open if nothing in its cell can be seen" {
   blank = each("", " ", "\u{a0}", "\u{200e} \u{200b}", "\u{7f}")
   expect named_in("team,lowest,highest,fly\nA,1,2,{blank}") == [relay.all_open]
-}
-
-test "a named swimmer is found, however their name is typed" (seed: u64) {
-  var rng = random.new(seed)
-  roster = read_roster("{header}Ann,34,1,,,\n{quoted_spelling(edit rng)},34,1,,,")
-  teams = read_teams("team,lowest,highest,back\nA,1,2,{quoted_spelling(edit rng)}", roster).teams
-  expect teams[0].named == [1, none, none, none]
 }
 
 test "a name that isn't in the roster is a mistake" {
