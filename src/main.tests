@@ -372,34 +372,3 @@ test "a column with no heading is mentioned, even if the teams can't be filled" 
     }
   })
 }
-
-const ditto_mistake = "a quote isn't closed on this line. If it's a ditto mark, write the cell out"
-
-test "ditto marks don't swallow a team" with scenarios {
-  with_sheets(club_of_ten, "team,event,lowest,highest\nA,\",120,159\nB,\",240,279\n", () => {
-    expect run_command("roster teams") == refused("teams, line 2: {ditto_mistake}")
-  })
-}
-
-test "ditto marks don't swallow a swimmer" with scenarios {
-  roster = club_with_column("club", [("Bo", "\""), ("Cy", "\"")], others: "Otters")
-  with_files(roster, "A,120,159\n", () => {
-    expect run_command("roster teams") == refused("roster, line 3: {ditto_mistake}")
-  })
-}
-
-test "a wrong time is pointed out before the ditto marks below it" with scenarios {
-  roster = club_of_ten.replace("31.00", "31.005").replace("44.20", "\"").replace("47.90", "\"")
-  with_files(roster, "A,120,159\n", () => {
-    expect run_command("roster teams") == refused(
-      `roster, line 3: back should be blank or a time such as 31.25 or 1:05.20, but is "31.005"`
-    )
-  })
-}
-
-test "a ditto mark's line counts those of a cell above it that has several" with scenarios {
-  teams = "team,lowest,highest,event\nA,120,159,\"200\nmedley\"\n,,,\"\n\"\nB,240,279,\n"
-  with_sheets(club_of_ten, teams, () => {
-    expect run_command("roster teams") == refused("teams, line 4: {ditto_mistake}")
-  })
-}

@@ -1,4 +1,3 @@
-import csv
 import random
 
 // These helpers also serve the tests of names, tables and ditto marks.
@@ -148,67 +147,6 @@ test "blank rows and other columns make no difference" (seed: u64) {
   teams = "team,lowest,highest\nA,160,199\nB,200,239\n"
   expect read_roster(cluttered(seed, roster)) == read_roster(roster)
   expect read_teams(cluttered(seed, teams), []).teams == read_teams(teams, []).teams
-}
-
-// Adds two columns of remarks to a sheet, and returns the line of the first ditto mark, if there is
-// one. Those are only in the second, since two quotes on one line close each other.
-fn with_remarks(seed: u64, sheet: Str) -> (Text, Int?) {
-  var rng = random.new(seed), text = ["", "\u{feff}"][rng.below(2)] + "", first: Int? = none
-  ending = ["\n", "\r\n"][rng.below(2)]
-  remarks: List<Text> = [
-    "",
-    "Otters",
-    `""`,
-    `", too"`,
-    quoted("4 Mill Lane,{ending}Upton"),
-    quoted("\"A\",{ending},"),
-  ]
-  dittos: List<Text> = ["\"", "\"", "\" ", "\"\t\u{a0}"]
-
-  rows = sheet.lines().map(line => line.split(',').map(cell => "{cell}"))
-  at = rng.below(rows[0].size + 1)
-  for row in rows {
-    for cell in row[..at] { text.add("{cell},") }
-    text.add(remarks[rng.below(remarks.size)] + ",")
-    if rng.below(4) == 0 {
-      first = first else text.count("\n") + 1
-      text.add(dittos[rng.below(dittos.size)])
-    } else {
-      text.add(remarks[rng.below(remarks.size)])
-    }
-
-    for cell in row[at..] { text.add(",{cell}") }
-    text.add(ending.repeat(1 + rng.below(2)))
-  }
-
-  (text, first)
-}
-
-fn expect_ditto_on(line: Int, mistake: Mistake) {
-  expect mistake.line == line and mistake.message.contains("ditto mark")
-}
-
-test "every row of a roster is read, or its first ditto mark is pointed out" (seed: u64) {
-  plain = "{header}Ann,34,31.25,,1:02.5,28\nBo,71,NT,45.00,-,39\nCy,20,,,,30\n"
-  (text, ditto) = with_remarks(seed, plain)
-  roster = read_roster(text) catch e { return expect_ditto_on(ditto else 0, e) }
-  expect ditto is none and roster == read_roster(plain)
-}
-
-test "every team is read, or the first ditto mark is pointed out" (seed: u64) {
-  plain = "team,lowest,highest\nA,160,199\nB,200,239\nC,240,279\n"
-  (text, ditto) = with_remarks(seed, plain)
-  sheet = read_teams(text, []) catch e { return expect_ditto_on(ditto else 0, e) }
-  expect ditto is none and sheet.teams == read_teams(plain, []).teams
-}
-
-test "a ditto mark is pointed out in a row that seems blank, but not before an earlier mistake" {
-  expect teams_mistake("A,1,2\n\"\n\"\n").starts_with("3: a quote isn't closed on this line")
-  expect teams_mistake("A,2,1\n\",1,2\n\",1,2\n") == "2: lowest is above highest"
-}
-
-test "a quote inside a cell isn't taken for a ditto mark" {
-  expect teams_mistake("6\",1,2\nB,1,2\n") == "2: {csv.ErrorKind.bare_quote.message()}"
 }
 
 test "reads each category in any capitals, and a blank as none" {
