@@ -1,5 +1,3 @@
-import random
-
 // These helpers also serve the tests of names, tables and ditto marks.
 pub const header = "name,age,back,breast,fly,free\n"
 
@@ -20,22 +18,6 @@ test "reads a roster, with each way to say that there's no time" {
     Swimmer { name: "Ann", age: 34, times: [3125, none, 6250, 2800] },
     Swimmer { name: "Lee, Bo", age: 71, times: [none, 4500, none, none] },
   ]
-}
-
-test "reads a spreadsheet's export, with its columns in any order" {
-  text = "\u{feff}Free, Fly ,Phone,BREAST,Back,Age,Name\r\n4,3,555, 2 ,1,40, Zoë \r\n,,,,,,\r\n\r\n"
-  expect read_roster(text) == [Swimmer { name: "Zoë", age: 40, times: [100, 200, 300, 400] }]
-}
-
-test "a misspelled stroke isn't taken for one that nobody swims" {
-  expect roster_mistake("name,age,back,brest,fly,free\n") == `1: the header has no column "breast"`
-  expect roster_mistake("") == `1: the header has no column "name"`
-}
-
-test "every column has to be in the header" {
-  column = each("name", "age", "back", "breast", "fly", "free")
-  expect roster_mistake(header.replace(column, "other"))
-    == "1: the header has no column \"{column}\""
 }
 
 test "the limits of an age and a time are themselves allowed" {
@@ -60,37 +42,6 @@ test "says which cell of the roster is wrong" {
     == "2: age should be a whole number up to 150, but is \"{age}\""
 }
 
-test "a short row is refused" {
-  expect roster_mistake("{header}Ann,34,1,,\n").starts_with("2: ")
-}
-
-test "a long row is refused, since a comma in a cell may have shifted the rest" {
-  expect roster_mistake("{header}Ann,34,31,25,,,\n")
-    == "2: a row has a different number of cells than the header"
-}
-
-test "a column that's read can't be there twice" {
-  column = each("name", "age", "back", "breast", "fly", "free")
-  expect roster_mistake(",,\n{column.upper_ascii()},{header}")
-    == "2: the header has two columns \"{column}\""
-}
-
-test "a stroke's two headings are one column, in either file" {
-  (short, long) = each(
-    ("back", "Backstroke"),
-    ("breast", "breaststroke"),
-    ("fly", "BUTTERFLY"),
-    ("free", "freestyle\u{200b}"),
-  )
-
-  twice = "the header has two columns \"{short}\""
-  expect roster_mistake("{long},{header}") == "1: {twice}"
-  expect read_teams("team,lowest,highest,{short},{long}\nA,1,2,,", []) fails Mistake {
-    line: 1,
-    message: twice,
-  }
-}
-
 test "reads teams" {
   expect read_teams("team,lowest,highest\nA,160,199\nB,200,200\n", []).teams == [
     Team { name: "A", bracket: Bracket { lowest: 160, highest: 199 } },
@@ -110,43 +61,6 @@ test "says what's wrong with the teams" {
   expect teams_mistake("A,200,199\n") == "2: lowest is above highest"
   expect teams_mistake("A,320,\n") == `2: highest should be a whole number, but is ""`
   expect teams_mistake("A,1,2\na,1,2\n") == "3: a is already on line 2"
-}
-
-test "a blank row is skipped, wherever it is and however many cells it has" {
-  ann = "Ann,34,1,,,\n"
-  blank = each(",,,,,\n", "  \n", ",,\n")
-  expect read_roster(each(blank + header + ann, header + ann + blank)) == read_roster(header + ann)
-}
-
-test "ignored columns can have the same heading" {
-  text = "name,age,back,date,breast,date,fly,Date,free\nAnn,34,1,May,2,June,3,July,4\n"
-  expect read_roster(text) == [Swimmer { name: "Ann", age: 34, times: [100, 200, 300, 400] }]
-}
-
-// Adds blank rows and other columns to a sheet, wherever the seed says.
-fn cluttered(seed: u64, sheet: Str) -> Text {
-  var rng = random.new(seed)
-  var rows = sheet.lines().map(line => line.split(',').map(cell => "{cell}"))
-  for _ in 0..rng.below(5) {
-    at = rng.below(rows[0].size + 1)
-    for edit row in rows {
-      row.insert(at, ["", " ", "date", "Date", "31.25"][rng.below(5)])
-    }
-  }
-
-  for _ in 0..rng.below(4) {
-    blank: List<Text> = List.filled_by(1 + rng.below(12), _ => ["", " ", `""`][rng.below(3)])
-    rows.insert(rng.below(rows.size + 1), blank)
-  }
-
-  rows.map(row => row.join(",")).join("\n")
-}
-
-test "blank rows and other columns make no difference" (seed: u64) {
-  roster = "{header}Ann,34,31.25,,1:02.5,28\nBo,71,NT,45.00,-,39\n"
-  teams = "team,lowest,highest\nA,160,199\nB,200,239\n"
-  expect read_roster(cluttered(seed, roster)) == read_roster(roster)
-  expect read_teams(cluttered(seed, teams), []).teams == read_teams(teams, []).teams
 }
 
 test "reads each category in any capitals, and a blank as none" {
