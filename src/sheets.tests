@@ -13,6 +13,8 @@ pub fn teams_mistake(rows: Str) -> Text {
 
 pub fn quoted(cell: Str) -> Text { "\"" + cell.replace("\"", "\"\"") + "\"" }
 
+// Ages and times.
+
 test "reads a roster, with each way to say that there's no time" {
   expect read_roster("{header}Ann,34,31.25,,1:02.5,28\n\"Lee, Bo\",71,NT,45.00,-,nt\n") == [
     Swimmer { name: "Ann", age: 34, times: [3125, none, 6250, 2800] },
@@ -42,6 +44,8 @@ test "says which cell of the roster is wrong" {
     == "2: age should be a whole number up to 150, but is \"{age}\""
 }
 
+// Teams and their brackets.
+
 test "reads teams" {
   expect read_teams("team,lowest,highest\nA,160,199\nB,200,200\n", []).teams == [
     Team { name: "A", bracket: Bracket { lowest: 160, highest: 199 } },
@@ -62,6 +66,8 @@ test "says what's wrong with the teams" {
   expect teams_mistake("A,320,\n") == `2: highest should be a whole number, but is ""`
   expect teams_mistake("A,1,2\na,1,2\n") == "3: a is already on line 2"
 }
+
+// Categories and sexes.
 
 test "reads each category in any capitals, and a blank as none" {
   text =
@@ -121,6 +127,8 @@ test "there has to be one sex column, but only if sexes are read" {
 
   expect read_roster(columns + header).is_empty()
 }
+
+// Named swimmers.
 
 fn named_in(teams: Str) -> List<Named> {
   roster = read_roster("{header}Ann,34,1,,,\nMary Jo,47,1,,,\nBo,28,1,,,")
