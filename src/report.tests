@@ -28,23 +28,6 @@ test "the roster is blamed if it's one swimmer short, and not if it has just eno
     == "no four swimmers can cover the strokes for A (age sum 0 to 119)"
 }
 
-test "gives the model's reason, on clubs that need every kind" {
-  set_time_limit(120s)
-  var kinds = Set<Text>()
-  for seed in 0..400 {
-    (club, teams) = random_club(u64(seed), 8, 2)
-
-    // Every tenth club has lost a member.
-    roster = club.first_items(if seed % 10 == 0 { 7 } else { 8 })
-    if lowest_total(roster, teams) is not none { continue }
-    expected = coach.reason(roster, teams)
-    expect no_plan(roster, teams) == "The teams can't all be filled: {expected}.\n"
-    _ = kinds.add(expected.first_bytes(10))
-  }
-
-  expect kinds.keys().sorted() == ["each could", "it takes 2", "it takes 8", "no four sw"]
-}
-
 test "the cards give each category and sex, on clubs that need every heading" {
   set_time_limit(120s)
   var headings = Set<(Category?, Text)>()
@@ -106,23 +89,6 @@ test "a team that no four swimmers fit is named with its category" {
     == "no four swimmers can cover the strokes for A (mixed, age sum 0 to 119)"
 }
 
-test "gives the model's reason, on clubs with categories" {
-  set_time_limit(120s)
-  var reasons = ""
-  for seed in 0..400 {
-    (roster, teams) = random_club_with_categories(u64(seed), 8, 2)
-    if lowest_total(roster, teams) is not none { continue }
-    expected = coach.reason(roster, teams)
-    expect no_plan(roster, teams) == "The teams can't all be filled: {expected}.\n"
-    reasons.add(expected)
-  }
-
-  kinds = [
-    " men, ", " women, ", "swimmers with", " man with", " woman with", "or mixed", "each could",
-  ]
-  expect kinds.filter(kind => not reasons.contains(kind)) == []
-}
-
 // Eight 30-year-olds and Hal, who's 70 and has no butterfly time.
 fn club_with_hal() -> List<Swimmer> {
   [swimmer(70, [1, 1, none, 1], "Hal")] + List.filled_by(8, at => swimmer(30, [1; 4], "s{at + 1}"))
@@ -160,17 +126,49 @@ test "a name in a reason can't send codes to the terminal" {
   expect why.contains("Hal") and not why.has(0x1b)
 }
 
-test "gives the model's reason, on clubs with named swimmers" {
-  set_time_limit(120s)
-  var reasons = ""
+// Checks the reason for each of 400 drawn clubs that can't fill their teams, and returns those
+// reasons, with their full stops.
+fn checked_reasons(draw: fn(u64) -> (List<Swimmer>, List<Team>)) -> List<Text> {
+  var reasons = List<Text>()
   for seed in 0..400 {
-    (roster, teams) = model.random_club_with_names(u64(seed), 8, 2)
+    (roster, teams) = draw(u64(seed))
     if lowest_total(roster, teams) is not none { continue }
-    expected = coach.reason(roster, teams)
-    expect no_plan(roster, teams) == "The teams can't all be filled: {expected}.\n"
-    reasons.add("{expected}.")
+    expected = "{coach.reason(roster, teams)}."
+    expect no_plan(roster, teams) == "The teams can't all be filled: {expected}\n"
+    reasons.push(expected)
   }
 
+  reasons
+}
+
+fn expect_every_kind(reasons: [Text], kinds: [Str]) {
+  expect kinds.filter(kind => not reasons.any(each => each.contains(kind))) == []
+}
+
+test "gives the model's reason, on clubs that need every kind" {
+  set_time_limit(120s)
+  reasons = checked_reasons(seed => {
+    var (roster, teams) = random_club(seed, 8, 2)
+    if seed % 10 == 0 { roster.truncate(7) }  // Every tenth club has lost a member.
+    (roster, teams)
+  })
+
+  kinds = Set.of(reasons.map(each => "{each.first_bytes(10)}"))
+  expect kinds.keys().sorted() == ["each could", "it takes 2", "it takes 8", "no four sw"]
+}
+
+test "gives the model's reason, on clubs with categories" {
+  set_time_limit(120s)
+  reasons = checked_reasons(seed => random_club_with_categories(seed, 8, 2))
+  kinds = [
+    " men, ", " women, ", "swimmers with", " man with", " woman with", "or mixed", "each could",
+  ]
+  expect_every_kind(reasons, kinds)
+}
+
+test "gives the model's reason, on clubs with named swimmers" {
+  set_time_limit(120s)
+  reasons = checked_reasons(seed => model.random_club_with_names(seed, 8, 2))
   kinds = ["the roster has", "has no time", "for both", ").", ") with", "each could"]
-  expect kinds.filter(kind => not reasons.contains(kind)) == []
+  expect_every_kind(reasons, kinds)
 }

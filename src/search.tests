@@ -41,35 +41,6 @@ test "the longest times and the widest bracket" {
   expect best_total(roster, [team(0, Int.max_value()), team(600, 600)]) == 8 * 599_999
 }
 
-test "agrees with the model, on clubs that can and can't fill their teams" {
-  set_time_limit(120s)
-  (size, team_count, clubs) =
-    each((7, 1, 100), (8, 2, 200), (11, 2, 200), (12, 3, 100), (14, 3, 40))
-  var filled = 0
-  for seed in 0..clubs {
-    (roster, teams) = random_club(u64(seed), size, team_count)
-    expected = lowest_total(roster, teams)
-    expect best_total(roster, teams) == expected
-    if expected is not none { filled += 1 }
-  }
-
-  expect clubs / 4 < filled < clubs
-}
-
-test "agrees with the model, on clubs with categories" {
-  set_time_limit(120s)
-  (size, team_count, clubs) = each((7, 1, 100), (8, 2, 200), (11, 2, 100), (12, 3, 60), (14, 3, 20))
-  var filled = 0
-  for seed in 0..clubs {
-    (roster, teams) = random_club_with_categories(u64(seed), size, team_count)
-    expected = lowest_total(roster, teams)
-    expect best_total(roster, teams) == expected
-    if expected is not none { filled += 1 }
-  }
-
-  expect clubs / 8 < filled < clubs
-}
-
 test "a category takes just the mixes of sexes that it should" {
   (men, women) = (each(0..=4), each(0..=4))
   if men + women > 4 { return }
@@ -127,37 +98,58 @@ test "a name doesn't let anyone swim twice, without a time, or outside a bracket
   expect best_plan(roster, teams) is none
 }
 
+// These compare it with the model.
+
+// Checks the total for each of so many drawn clubs, and returns how many of them could be filled.
+fn check_clubs(clubs: Int, draw: fn(u64) -> (List<Swimmer>, List<Team>)) -> Int {
+  var filled = 0
+  for seed in 0..clubs {
+    (roster, teams) = draw(u64(seed))
+    expected = lowest_total(roster, teams)
+    expect best_total(roster, teams) == expected
+    if expected is not none { filled += 1 }
+  }
+
+  filled
+}
+
+test "agrees with the model, on clubs that can and can't fill their teams" {
+  set_time_limit(120s)
+  (size, team_count, clubs) =
+    each((7, 1, 100), (8, 2, 200), (11, 2, 200), (12, 3, 100), (14, 3, 40))
+  filled = check_clubs(clubs, seed => random_club(seed, size, team_count))
+  expect clubs / 4 < filled < clubs
+}
+
+test "agrees with the model, on clubs with categories" {
+  set_time_limit(120s)
+  (size, team_count, clubs) = each((7, 1, 100), (8, 2, 200), (11, 2, 100), (12, 3, 60), (14, 3, 20))
+  filled = check_clubs(clubs, seed => random_club_with_categories(seed, size, team_count))
+  expect clubs / 8 < filled < clubs
+}
+
 test "agrees with the model, on clubs with named swimmers" {
   set_time_limit(120s)
   (size, team_count, clubs) =
     each((7, 1, 100), (8, 2, 200), (11, 2, 200), (12, 3, 100), (14, 3, 60))
-  var filled = 0
-  for seed in 0..clubs {
-    (roster, teams) = random_club_with_names(u64(seed), size, team_count)
-    expected = lowest_total(roster, teams)
-    expect best_total(roster, teams) == expected
-    if expected is not none { filled += 1 }
+  filled = check_clubs(clubs, seed => random_club_with_names(seed, size, team_count))
+  expect clubs / 10 < filled < clubs
+}
+
+fn club_of_two_age_groups(seed: u64) -> (List<Swimmer>, List<Team>) {
+  var (roster, teams) = random_club_with_categories(seed, 13, 3)
+  var rng = random.new(seed)
+  for edit member in roster { member.age = [29, 30, 30, 31, 69, 70][rng.below(6)] }
+  for at, edit each in teams {
+    each.bracket = [team(120, 159), team(160, 199)][at / 2].bracket
   }
 
-  expect clubs / 10 < filled < clubs
+  (roster, teams)
 }
 
 test "agrees with the model, on clubs of two age groups" {
   set_time_limit(120s)
-  var filled = 0
-  for seed in 0..60 {
-    var (roster, teams) = random_club_with_categories(u64(seed), 13, 3)
-    var rng = random.new(u64(seed))
-    for edit member in roster { member.age = [29, 30, 30, 31, 69, 70][rng.below(6)] }
-    for at, edit each in teams {
-      each.bracket = [team(120, 159), team(160, 199)][at / 2].bracket
-    }
-
-    expected = lowest_total(roster, teams)
-    expect best_total(roster, teams) == expected
-    if expected is not none { filled += 1 }
-  }
-
+  filled = check_clubs(60, club_of_two_age_groups)
   expect 5 < filled < 60
 }
 
