@@ -1,37 +1,26 @@
 import ./candidates { Candidate }
 import ./model
 import ./quota { Quota, Score }
-
-fn lineup(swimmers: [u32; 4], time: u32) -> Candidate {
-  Candidate { lineup: swimmers, time, division: 0 }
-}
-
-fn solved(take pool: List<Candidate>) -> (Branch, Relaxation) {
-  branch = Branch { pool, must_swim: List.filled(13, false) }
-  var relaxation = Relaxation(13, [0, 0], 1000)
-  relaxation.solve(branch)
-  (branch, relaxation)
-}
+import ./relaxation { fast, lineup, two_teams }
 
 test "asks the question that raises the cost most" {
   // The blend has half of each lineup, but every plan needs the slow one.
-  fast = [lineup([0, 1, 3, 4], 100), lineup([1, 2, 5, 6], 100), lineup([2, 0, 7, 8], 100)]
-  (branch, relaxation) = solved(fast + [lineup([9, 10, 11, 12], 200)])
+  (branch, relaxation) = two_teams(fast + [lineup([9, 10, 11, 12], 200)], swimmers: 13)
   var guide = Guide([])
   split = guide.choose(relaxation, branch, 1000) else panic("there's a blend")
   expect split.question is :about(swimmer, :swims) and swimmer >= 9
 }
 
 test "has nothing to ask when there's no blend" {
-  (branch, relaxation) = solved([lineup([0, 1, 2, 3], 100), lineup([4, 5, 6, 7], 100)])
+  (branch, relaxation) =
+    two_teams([lineup([0, 1, 2, 3], 100), lineup([4, 5, 6, 7], 100)], swimmers: 13)
   var guide = Guide([])
   expect guide.choose(relaxation, branch, 1000) is none
 }
 
 test "counts the older swimmers before it asks about one of them" {
   // The blend has half of each lineup, and so half of swimmer 9, who's the only one over 30.
-  fast = [lineup([0, 1, 3, 4], 100), lineup([1, 2, 5, 6], 100), lineup([2, 0, 7, 8], 100)]
-  (branch, relaxation) = solved(fast + [lineup([9, 10, 11, 12], 200)])
+  (branch, relaxation) = two_teams(fast + [lineup([9, 10, 11, 12], 200)], swimmers: 13)
   var roster = List.filled(13, model.swimmer(30, [1, 1, 1, 1]))
   roster[9].age = 70
   var guide = Guide(roster)

@@ -1,12 +1,20 @@
 import ./bound { Bound }
 
-fn lineup(swimmers: [u32; 4], time: u32) -> Candidate {
+pub fn lineup(swimmers: [u32; 4], time: u32) -> Candidate {
   Candidate { lineup: swimmers, time, division: 0 }
 }
 
-fn two_teams(take pool: List<Candidate>) -> (Branch, Relaxation) {
-  branch = Branch { pool, must_swim: List.filled(20, false) }
-  var relaxation = Relaxation(20, [0, 0], 1000)
+// Each two of these share a swimmer. So a plan has just one of them, but a blend has half of each.
+pub const fast: List<Candidate> = [
+  lineup([0, 1, 3, 4], 100),
+  lineup([1, 2, 5, 6], 100),
+  lineup([2, 0, 7, 8], 100),
+]
+
+// Solves the relaxation for two teams in one division.
+pub fn two_teams(take pool: List<Candidate>, swimmers: Size = 20) -> (Branch, Relaxation) {
+  branch = Branch { pool, must_swim: List.filled(swimmers, false) }
+  var relaxation = Relaxation(swimmers, [0, 0], 1000)
   relaxation.solve(branch)
   (branch, relaxation)
 }
@@ -30,8 +38,6 @@ test "its prices rule out teams that all need the same swimmer" {
 }
 
 test "either answer to a split does away with a blend" {
-  // Each two of the fast lineups share a swimmer, so a plan has one, but a blend has half of each.
-  fast = [lineup([0, 1, 3, 4], 100), lineup([1, 2, 5, 6], 100), lineup([2, 0, 7, 8], 100)]
   (branch, blended) = two_teams(fast + [lineup([9, 10, 11, 12], 200)])
   expect might_beat(251, branch, blended) and not might_beat(250, branch, blended)
 
@@ -52,13 +58,12 @@ test "either answer to a split does away with a blend" {
 
 test "either answer about a head count does away with a blend" {
   // The blend has half of each fast lineup and half of the first slow one.
-  fast = [lineup([0, 1, 3, 4], 100), lineup([1, 2, 5, 6], 100), lineup([2, 0, 7, 8], 100)]
   slow = [
     lineup([9, 10, 11, 12], 200),
     lineup([13, 10, 11, 12], 201),
     lineup([14, 10, 11, 12], 250),
   ]
-  (branch, blended) = two_teams(fast[..] + slow)
+  (branch, blended) = two_teams(fast + slow)
   group = List.filled_by(20, at => at == 9 or at == 13)
   split = blended.quota_split(:swimmers(group), branch) else panic("half of one of them swims")
   expect split.question == :meets(Quota { tally: :swimmers(group), sense: :at_least, count: 1 })
@@ -75,9 +80,8 @@ test "either answer about a head count does away with a blend" {
 
 test "either answer about the kinds of lineup does away with a blend" {
   // The blend has half of each fast lineup and half of the first slow one, which is mixed.
-  fast = [lineup([0, 1, 3, 4], 100), lineup([1, 2, 5, 6], 100), lineup([2, 0, 7, 8], 100)]
   slow = [Candidate { ..lineup([9, 10, 11, 12], 200), men: 2 }, lineup([14, 10, 11, 12], 250)]
-  (branch, blended) = two_teams(fast[..] + slow)
+  (branch, blended) = two_teams(fast + slow)
   pairs = Tally.lineups(all_kinds(1).map(kind => [0, 0, 1, 0, 2][kind.men]))
   split = blended.quota_split(pairs, branch) else panic("half of a pair of men swims")
   expect split.question == :meets(Quota { tally: pairs, sense: :at_least, count: 1 })
