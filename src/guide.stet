@@ -2,88 +2,13 @@
 // take thousands of times as long. So it remembers how much each answer has raised the relaxation's
 // cost, and prefers questions that raise it on both sides.
 import ./branch { Branch, Question }
-import ./candidates { Kind, all_kinds }
-import ./generations { mixes }
 import ./quota { Tally }
 import ./relaxation { Relaxation, Split, least_saving }
-import ./relay { Division, Swimmer }
 
 // It may put a quota on any of the `tallies`.
 pub type Guide { tallies: List<Tally>, rises: Map<(Question, Bool), Rises> }
 
-pub fn Guide.new(roster: [Swimmer], divisions: [Division] = []) -> Guide {
-  // These are the swimmers over each age.
-  var tallies = List<Tally>()
-  for swimmer in roster {
-    tallies.push_unique(:swimmers(roster.map(other => other.age > swimmer.age)))
-  }
-
-  Guide {
-    tallies: tallies + pair_tallies(divisions) + mix_tallies(roster, divisions),
-    rises: Map(),
-  }
-}
-
-// With more than this, ordinary clubs spend too long on questions that settle nothing.
-const widest_gaps = 3
-
-// Teams that may choose take men in pairs, but a blend can take any number. If the men don't come
-// out even, no question about one swimmer shows it, so the pairs are counted.
-//
-// The same goes for each generation, if they swim in different brackets. So pairs are also counted
-// below the widest gaps between the brackets.
-fn pair_tallies(divisions: [Division]) -> List<Tally> {
-  choosing = divisions.filter(division => division.category == :choose)
-  starts = choosing.map(division => division.bracket.lowest).sorted()
-  last = starts.last() else return []
-
-  var tallies: List<Tally> = [pairs_up_to(last, divisions)]
-  gaps = List.filled_by(starts.size - 1, at => (starts[at], starts[at + 1]))
-  for (below, _) in gaps.sorted_by(((below, above)) => below - above).first_items(widest_gaps) {
-    tallies.push_unique(pairs_up_to(below, divisions))
-  }
-
-  tallies
-}
-
-// Counts the pairs of men on the teams that may choose, if their brackets start at `start` or
-// below.
-fn pairs_up_to(start: Int, divisions: [Division]) -> Tally {
-  count_pairs(all_kinds(divisions.size), kind => {
-    division = divisions[kind.division]
-    division.category == :choose and division.bracket.lowest <= start
-  })
-}
-
-// If ages come in bunches, a bracket may take just a few mixes of them, such as four swimmers of
-// 30, or three who are younger and one of 70. A blend can fill a team and a half with one mix, or
-// give its teams an odd number of men, and whoever is ruled out, it does the same with someone
-// else. So each division's lineups of each mix are counted, and so are their pairs of men if it may
-// choose.
-fn mix_tallies(roster: [Swimmer], divisions: [Division]) -> List<Tally> {
-  if generations.of(roster).all(generation => generation == 0) { return [] }
-
-  kinds = all_kinds(divisions.size)
-  var tallies = List<Tally>()
-  for at, division in divisions {
-    for mix in 0..mixes {
-      tallies.push(count_lineups(kinds, kind => kind.division == at and kind.mix == mix))
-      if division.category == :choose {
-        tallies.push(count_pairs(kinds, kind => kind.division == at and kind.mix == mix))
-      }
-    }
-  }
-
-  tallies
-}
-
-fn count_lineups(kinds: [Kind], is_counted: fn(Kind) -> Bool) -> Tally {
-  :lineups(kinds.map(kind => if is_counted(kind) { 1 } else { 0 }))
-}
-
-fn count_pairs(kinds: [Kind], is_counted: fn(Kind) -> Bool) -> Tally {
-  :lineups(kinds.map(kind => if is_counted(kind) { kind.men / 2 } else { 0 }))
-}
+pub fn Guide.new(take tallies: List<Tally>) -> Guide { Guide { tallies, rises: Map() } }
 
 // Each rise is divided by how much of the swimmer had to change sides.
 type Rises { sum: F64 = 0.0, count: Int = 0 }

@@ -5,6 +5,7 @@ import ./candidates { Candidate, covers }
 import ./guide { Guide }
 import ./relaxation { Relaxation, Split }
 import ./relay { Division, Lineup, Swimmer, Team, is_legal, keeps_the_rules, total_time }
+import ./tallies
 
 part proofs/search
 
@@ -60,7 +61,7 @@ pub fn best_plan(roster: [Swimmer], teams: [Team]) -> List<Lineup>? {
     must_swim: List.filled(roster.size, false),
   }
 
-  best = best_in(root, division_of, Guide(roster, divisions))
+  best = best_in(root, division_of, Guide(tallies.list(roster, divisions)))
   prove every rival: List<Lineup> {
     if keeps_the_rules(roster, teams, rival) {
       best is some(plan) and total(plan) <= total_time(roster, rival)

@@ -164,7 +164,8 @@ test "advice that's no use slows the search, but doesn't change its answer" {
     (roster, teams) = random_club(u64(seed), 9, 2)
     pool = candidates.list(roster, teams.map(each => each.division()))
     unsolved = Relaxation(9, [0, 1], 1)
-    var search = Search { division_of: [0, 1], limit: 10_000_000, guide: Guide(roster) }
+    guide = Guide(tallies.list(roster, []))
+    var search = Search { division_of: [0, 1], limit: 10_000_000, guide }
     search.explore(Branch { pool, must_swim: List.filled(9, false) }, unsolved)
     found = search.best.map(plan => checked_total(roster, teams, plan.map(each => each.lineup)))
     expect found == lowest_total(roster, teams)
