@@ -57,7 +57,11 @@ pub spec fn covers(pool: [Candidate], roster: [Swimmer], division: Int, lineup: 
 }
 
 // Returns a candidate for every four swimmers who can cover the strokes, in each division they fit.
-pub fn list(roster: [Swimmer], divisions: [Division]) -> List<Candidate> {
+pub fn list(
+  roster: [Swimmer],
+  generation_of: [Generation],
+  divisions: [Division],
+) -> List<Candidate> {
   claim every candidate in result { candidate.is_right(roster, divisions) }
   claim every at, division in divisions {
     every lineup: Lineup {
@@ -67,7 +71,6 @@ pub fn list(roster: [Swimmer], divisions: [Division]) -> List<Candidate> {
 
   var found = List<Candidate>()
   size = u32(roster.size)
-  generation_of = generations.of(roster)
   for d in 0..size {
     // Each loop has covered the quartets that come before its position.
     invariant is_complete_below(found, roster, divisions, 0, 0, 0, d)

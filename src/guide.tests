@@ -1,3 +1,4 @@
+import ./generations
 import ./model
 import ./quota { Quota }
 import ./relaxation { fast, lineup, two_teams }
@@ -23,7 +24,7 @@ test "counts the older swimmers before it asks about one of them" {
   (branch, relaxation) = two_teams(fast + [lineup([9, 10, 11, 12], 200)], swimmers: 13)
   var roster = List.filled(13, model.swimmer(30, [1, 1, 1, 1]))
   roster[9].age = 70
-  var guide = Guide(tallies.list(roster, []))
+  var guide = Guide(tallies.list(roster, generations.of(roster), []))
   split = guide.choose(relaxation, branch, 1000) else panic("there's a blend")
   group = List.filled_by(13, at => at == 9)
   expect split.question == :meets(Quota { tally: :swimmers(group), sense: :at_least, count: 1 })

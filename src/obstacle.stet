@@ -1,5 +1,6 @@
 // Works out why the teams can't all be filled.
 import ./candidates
+import ./generations
 import ./relay {
   Category, Division, Lineup, Sex, Stroke, Swimmer, Team, is_legal, keeps_the_rules, with_a_time,
 }
@@ -161,5 +162,5 @@ fn entered(teams: [Team], category: Category) -> Int {
 fn can_fill(roster: [Swimmer], division: Division) -> Bool {
   claim result == has_a_lineup(roster, division)
 
-  not candidates.list(roster, [division]).is_empty()
+  not candidates.list(roster, generations.of(roster), [division]).is_empty()
 }

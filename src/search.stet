@@ -2,6 +2,7 @@
 import ./bound { Bound }
 import ./branch { Branch, is_plan_from, starts_a_plan, total }
 import ./candidates { Candidate, covers }
+import ./generations
 import ./guide { Guide }
 import ./relaxation { Relaxation, Split }
 import ./relay { Division, Lineup, Swimmer, Team, is_legal, keeps_the_rules, total_time }
@@ -56,12 +57,13 @@ pub fn best_plan(roster: [Swimmer], teams: [Team]) -> List<Lineup>? {
   }
 
   (divisions, division_of) = shared_divisions(teams)
+  generation_of = generations.of(roster)
   root = Branch {
-    pool: candidates.list(roster, divisions),
+    pool: candidates.list(roster, generation_of, divisions),
     must_swim: List.filled(roster.size, false),
   }
 
-  best = best_in(root, division_of, Guide(tallies.list(roster, divisions)))
+  best = best_in(root, division_of, Guide(tallies.list(roster, generation_of, divisions)))
   prove every rival: List<Lineup> {
     if keeps_the_rules(roster, teams, rival) {
       best is some(plan) and total(plan) <= total_time(roster, rival)

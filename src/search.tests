@@ -80,7 +80,8 @@ test "a named swimmer gets the place, though they're slower at it than at any ot
 test "four swimmers who can't follow one team's names can still fill another" {
   roster = [swimmer(30, [none, 1, 1, 1])] + List.filled(3, swimmer(30, [1, 1, 1, 1]))
   named = Team { ..team(120, 120), named: [0, none, none, none] }
-  found = candidates.list(roster, [named.division(), team(120, 120).division()])
+  divisions = [named.division(), team(120, 120).division()]
+  found = candidates.list(roster, generations.of(roster), divisions)
   expect found.map(candidate => candidate.division) == [1]
 }
 
@@ -162,9 +163,10 @@ test "agrees with the model on any seed" (seed: u64) {
 test "advice that's no use slows the search, but doesn't change its answer" {
   for seed in 0..60 {
     (roster, teams) = random_club(u64(seed), 9, 2)
-    pool = candidates.list(roster, teams.map(each => each.division()))
+    generation_of = generations.of(roster)
+    pool = candidates.list(roster, generation_of, teams.map(each => each.division()))
     unsolved = Relaxation(9, [0, 1], 1)
-    guide = Guide(tallies.list(roster, []))
+    guide = Guide(tallies.list(roster, generation_of, []))
     var search = Search { division_of: [0, 1], limit: 10_000_000, guide }
     search.explore(Branch { pool, must_swim: List.filled(9, false) }, unsolved)
     found = search.best.map(plan => checked_total(roster, teams, plan.map(each => each.lineup)))

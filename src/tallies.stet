@@ -1,13 +1,13 @@
 // Lists the counts that the guide may put a quota on. Each is a whole number in any plan, so a
 // blend in which it isn't can be split in two.
 import ./candidates { Kind, all_kinds }
-import ./generations { mixes }
+import ./generations { Generation, mixes }
 import ./quota { Tally }
 import ./relay { Division, Swimmer }
 
 // If two questions look equally good, the order of this list decides between them.
-pub fn list(roster: [Swimmer], divisions: [Division]) -> List<Tally> {
-  age_tallies(roster) + pair_tallies(divisions) + mix_tallies(roster, divisions)
+pub fn list(roster: [Swimmer], generation_of: [Generation], divisions: [Division]) -> List<Tally> {
+  age_tallies(roster) + pair_tallies(divisions) + mix_tallies(generation_of, divisions)
 }
 
 // Counts the swimmers who are over each age.
@@ -58,8 +58,8 @@ fn pairs_up_to(start: Int, divisions: [Division]) -> Tally {
 // give its teams an odd number of men, and whoever is ruled out, it does the same with someone
 // else. So each division's lineups of each mix are counted, and so are their pairs of men if it may
 // choose.
-fn mix_tallies(roster: [Swimmer], divisions: [Division]) -> List<Tally> {
-  if generations.of(roster).all(generation => generation == 0) { return [] }
+fn mix_tallies(generation_of: [Generation], divisions: [Division]) -> List<Tally> {
+  if generation_of.all(generation => generation == 0) { return [] }
 
   kinds = all_kinds(divisions.size)
   var tallies = List<Tally>()

@@ -26,10 +26,10 @@ test "counts each mix of generations in each division, but only if there are gen
   divisions =
     [model.team(120, 159), model.team(160, 199, category: :choose)].map(team => team.division())
   young = List.filled(4, model.swimmer(30, [1, 1, 1, 1]))
-  expect mix_tallies(young, divisions).is_empty()
+  expect mix_tallies(generations.of(young), divisions).is_empty()
 
   // Four men count as a lineup in either division, and as two pairs in the one that may choose.
-  tallies = mix_tallies(young + [model.swimmer(70, [1, 1, 1, 1])], divisions)
+  tallies = mix_tallies(generations.of(young + [model.swimmer(70, [1, 1, 1, 1])]), divisions)
   (division, expected) = each((0, "1"), (1, "1 2"))
   kind = Candidate { lineup: [0, 1, 2, 4], time: 4, division: u16(division), men: 4, mix: 1 }.kind()
   scores = tallies.filter_map(tally => {
