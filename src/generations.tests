@@ -18,11 +18,17 @@ test "if there are too many gaps, one that only parts a single swimmer is passed
   expect of_ages([25, 25, 25, 35, 45, 65, 65, 65, 90]) == [0, 0, 0, 1, 2, 3, 3, 3, 3]
 }
 
+// This fails if `most_generations` is changed, and `mixes` and `mix` aren't.
 test "two lineups have the same mix just when they have the same generations" {
   var seen = Map<List<u32>, Mix>()
-  for code in 0..256 {
-    lineup: Lineup = [u32(code % 4), u32(code / 4 % 4), u32(code / 16 % 4), u32(code / 64)]
-    found = mix([0, 1, 2, 3], lineup)
+  one_of_each: List<Generation> = List.filled_by(most_generations, at => at)
+  for code in 0..most_generations.pow(4) {
+    var lineup: Lineup = [0; 4]
+    for seat in 0..4 {
+      lineup[seat] = u32(code / most_generations.pow(seat) % most_generations)
+    }
+
+    found = mix(one_of_each, lineup)
     expect seen.get_or_insert(lineup.sorted(), found) == found
   }
 
