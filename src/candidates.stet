@@ -1,6 +1,16 @@
 // Lists the lineups that the search chooses among. Four swimmers have the same age sum and
 // category whoever swims what, so only their fastest order is worth keeping, of those that have
 // the named swimmers in their places.
+//
+// The search groups the candidates in four ways:
+// - A division is all that a team asks of its four swimmers: a bracket, any category and any names.
+//   Teams that ask the same share a division, and each candidate is listed for one division.
+// - A mix is how many of the four are from each generation (generations.stet). It doesn't depend on
+//   the division.
+// - A kind is a division, a mix and a number of men. Each candidate always has the same kind, and
+//   a quota on lineups counts all those of a kind alike.
+// - A class is the kinds of one division that a branch's quotas all count alike (relaxation.stet).
+//   Each division starts as one class, and a new quota may divide it.
 import ./generations { Generation, Mix, mixes }
 import ./relay {
   Division, Lineup, Swimmer, age_sum, category_of, head_count, lineup_time, all_different, can_swim,
@@ -12,8 +22,6 @@ import ./relay {
 // are narrow.
 pub data Candidate { lineup: Lineup, time: u32, division: u16, men: u8 = 0, mix: Mix = 0 }
 
-// Candidates are of the same kind if they have the same division, mix of generations and number of
-// men.
 pub data Kind { division: Int, mix: Int, men: Int }
 
 const kinds_in_mix = 5

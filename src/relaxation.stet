@@ -13,21 +13,29 @@ import ./simplex { Simplex }
 // left. A lineup is `barred` once an answer has ruled it out, and so is a breach of a quota.
 type Column = spare(row: Int) | lineup(Candidate) | barred
 
-// What the rules forbid is allowed at the cost `penalty`, so that there's always a solution, and a
-// branch can start from its parent's. `spare_rows` has the rows in which each spare column has a
-// one. `class_rows` has those of each class of lineup, apart from its swimmers' rows. A row that's
-// listed twice has a two. Kinds of lineup that no quota tells apart share a class, which `class_of`
-// gives, so that a step takes no longer for there being many kinds.
 pub type Relaxation {
   simplex: Simplex,
+
+  // The column that's in each of the simplex's slots.
   basis: List<Column>,
+
+  // Each spare column, as the list of rows that the simplex takes.
   spare_rows: List<List<Int>>,
+
+  // The same for each class of lineup, leaving out its swimmers' rows.
   class_rows: List<List<Int>>,
+
+  // The class of each kind of lineup. Kinds are priced by class, so that a step takes no longer for
+  // there being many of them. candidates.stet says how the two relate.
   class_of: List<u32>,
+
   swimmers: Size,
   first_quota: Size,
   teams: Size,
   ceiling: F64,
+
+  // What the rules forbid is allowed at this cost. So there's always a solution, and a branch can
+  // start from its parent's.
   penalty: F64,
 }
 

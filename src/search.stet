@@ -14,8 +14,8 @@ part proofs/search
 pub fn best_plan(roster: [Swimmer], teams: [Team]) -> List<Lineup>? {
   claim if result is some(plan) { keeps_the_rules(roster, teams, plan) }
 
-  // No team that has a category is turned away for who's on it. It has no X, and isn't three and
-  // one.
+  // A team that has a category has no X. A men's team has no woman, a women's team has no man, and
+  // no such team has three of one sex and one of the other, which is what the last line rules out.
   claim if result is some(plan) {
     every at, team in teams {
       if team.category is some(category) {

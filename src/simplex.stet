@@ -1,5 +1,6 @@
-// The revised simplex method, for equations whose columns hold only zeros and ones. A column is
-// given as the rows that have a one. The caller chooses the columns to bring into the basis.
+// The revised simplex method, for equations whose columns hold small whole numbers. A column is
+// given as a list of rows: it has a one in a row that's listed once, a two in a row that's listed
+// twice, and zeros elsewhere. The caller chooses the columns to bring into the basis.
 import math
 
 // Amounts that are this close are taken to be equal.
@@ -41,8 +42,9 @@ pub fn Simplex.set_costs(edit self, costs: [F64]) {
   }
 }
 
-// Adds an equation, in which the columns in these slots have a one. Whatever they add up to beyond
-// `total` is held in a new slot, whose column has a minus one there. Call `set_costs` next.
+// Adds an equation, in which the columns in these slots have a one, or a two if their slot is
+// listed twice. Whatever they add up to beyond `total` is held in a new slot, whose column has a
+// minus one there. Call `set_costs` next.
 pub fn Simplex.add_row(edit self, slots: [Int], total: F64) {
   var line = List.filled(@totals.size, 0.0)
   for slot in slots { add_scaled(edit line, @inverse[slot], 1.0) }
