@@ -1,0 +1,3 @@
+team,category,lowest,highest
+A,mixed,120,159
+B,choose,200,239

@@ -1,0 +1,2 @@
+team,Gender,lowest,highest
+A,women,160,199

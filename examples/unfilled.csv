@@ -1,0 +1,2 @@
+team,lowest,highest,fly
+A,160,199,Hal
