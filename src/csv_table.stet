@@ -83,7 +83,7 @@ pub fn Table.ignored_columns(self) -> List<Column> {
   wanted = @positions.values()
   var ignored = List<Column>()
   for at, heading in @headings {
-    if wanted.has(at) or @rows_read.all(typed => names.is_invisible(typed[at])) { continue }
+    if wanted.has(at) or @rows_read.all(typed => names.key(typed[at]).is_invisible()) { continue }
     ignored.push(Column { number: at + 1, heading })
   }
 

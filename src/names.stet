@@ -5,18 +5,20 @@ import unicode
 
 // Names have the same key if they differ only in capitals, spacing, the style of a letter, a quote
 // or a dash, or characters that can't be seen, which often come along when a name is pasted.
-pub fn key(name: Str) -> Text {
+pub data Key { text: Text }
+
+// Whether the name had nothing in it but spacing, and characters that can't be seen.
+pub fn Key.is_invisible(self) -> Bool { @text.is_empty() }
+
+pub fn key(name: Str) -> Key {
   // The first pass turns a control character into the mark that a card shows for it, and a double
   // prime into two primes. It also turns a wide or small form into one that `plain` knows.
   first = simplified(name)
   second = simplified(first.replace(garbled, "").replace("\u{2032}\u{2032}", "\""))
 
   // Where the mark itself is all that there is to see, the name isn't blank.
-  if second.is_empty() and name.contains(garbled) { garbled } else { second }
+  Key { text: if second.is_empty() and name.contains(garbled) { garbled } else { second } }
 }
-
-// Whether there's nothing in it but spacing, and characters that can't be seen.
-pub fn is_invisible(text: Str) -> Bool { key(text).is_empty() }
 
 const garbled = "\u{fffd}"
 

@@ -47,7 +47,7 @@ pub fn read_teams(text: Str, roster: [Swimmer]) -> TeamsSheet {
 }
 
 fn warning(ignored: Column) -> Text {
-  if names.is_invisible(ignored.heading) {
+  if names.key(ignored.heading).is_invisible() {
     "column {ignored.number}, with no heading, was ignored"
   } else {
     "the column \"{ignored.heading}\" was ignored"
@@ -66,13 +66,13 @@ fn read_rows<T: Owned>(
     }
   }
 
-  var rows = List<(Text, T)>(), lines = Map<Text, Int>()
+  var rows = List<(Text, T)>(), lines = Map<names.Key, Int>()
   while sheet.next_row() is some(row) {
     invariant every seen in rows { lines.has(names.key(seen.0)) }
 
     name = row.cell(name_column)
-    if names.is_invisible(name) { fail row.mistake("the name is missing") }
     key = names.key(name)
+    if key.is_invisible() { fail row.mistake("the name is missing") }
     if lines.get(key) is some(line) { fail row.mistake("{name} is already on line {line}") }
     lines[key] = row.line
     rows.push((name, read(row)))
@@ -84,7 +84,7 @@ fn read_rows<T: Owned>(
 // Headings match as names do, and a stroke may be spelled out as it is on a card.
 fn column_headed(heading: Str) -> Text {
   key = names.key(heading)
-  stroke = Stroke.all.first_where(stroke => names.key(stroke.title) == key) else return key
+  stroke = Stroke.all.first_where(stroke => names.key(stroke.title) == key) else return key.text
   stroke.name
 }
 
@@ -124,12 +124,11 @@ fn read_place(row: Row, stroke: Stroke, roster: [Swimmer]) -> u32? {
 
   // A name is never passed over.
   claim if succeeds and row.cells.get(stroke.name) is some(name) {
-    (result is none) == names.is_invisible(name)
+    (result is none) == names.key(name).is_invisible()
   }
 
-  typed = try row.cells.get(stroke.name)
-  if names.is_invisible(typed) { return none }
-  key = names.key(typed)
+  key = names.key(try row.cells.get(stroke.name))
+  if key.is_invisible() { return none }
   at = roster.find_where(swimmer => names.key(swimmer.name) == key)
     else fail row.bad_cell(stroke.name, "blank or a name in the roster")
   u32(at)
